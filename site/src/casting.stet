@@ -1,0 +1,79 @@
+// Makes up a commission: a sitter, a suitor's taste, and passengers who make flattery a risk.
+import random { Rng }
+import ./commission { Commission, Rate }
+import ./face { Face, Feature, Level, top_level }
+import ./ship { Passenger, Role, Ship }
+
+// The sitter is ordinary, and a little on the wrong side of the suitor's taste in everything.
+const sitter_low = 32
+const sitter_high = 44
+
+pub fn cast(edit rng: Rng, roles: [Role], rate: Rate) -> Commission {
+  ideal = peculiar_taste(edit rng)
+  var sitter = Face.uniform(0)
+  for feature in Feature.all {
+    sitter.set(feature, toward(ideal, feature, rng.between(sitter_low, sitter_high)))
+  }
+
+  // There would be nothing to dare if the brush could be held to the end every time.
+  loop {
+    ship = fill_ship(edit rng, sitter, ideal, roles)
+    if not ship.recognizes_sitter(ideal) { return Commission(ship, ideal, rate) }
+  }
+}
+
+// A suitor wants every feature at one extreme or the other, and most of them large.
+fn peculiar_taste(edit rng: Rng) -> Face {
+  var ideal = Face.uniform(top_level)
+  for feature in rng.sample(Feature.all, rng.between(1, 3)) { ideal.set(feature, 0) }
+  ideal
+}
+
+// Each passenger has two features that the suitor would adore, and one that is the opposite. No two
+// passengers are adorable in the same pair of ways.
+fn fill_ship(edit rng: Rng, sitter: Face, ideal: Face, roles: [Role]) -> Ship {
+  require 1 <= roles.size
+
+  var ship = Ship(sitter)
+  pairs = rng.sample(feature_pairs(), roles.size)
+  for i, role in roles {
+    (first, second) = pairs[i]
+    others = Feature.all.filter(feature => feature != first and feature != second)
+    flaw = others[rng.below(others.size)]
+    var face = sitter
+    for feature in Feature.all {
+      shift = if feature == flaw {
+        rng.between(-28, -20)
+      } else if others.has(feature) {
+        rng.between(-4, 4)
+      } else {
+        rng.between(30, 52)
+      }
+
+      face.set(feature, toward(ideal, feature, appeal(sitter, ideal, feature) + shift))
+    }
+
+    if not ship.board(Passenger { role, face }) { panic("only other people are cast") }
+  }
+
+  ship
+}
+
+fn feature_pairs() -> List<(Feature, Feature)> {
+  var pairs = List<(Feature, Feature)>()
+  for i, first in Feature.all {
+    for second in Feature.all[i + 1..] { pairs.push((first, second)) }
+  }
+
+  pairs
+}
+
+// How well a feature suits the suitor, from 0 for the opposite extreme up to `top_level`.
+pub fn appeal(face: Face, ideal: Face, feature: Feature) -> Level {
+  top_level - (face.level(feature) - ideal.level(feature)).abs()
+}
+
+// The level that has this much appeal.
+fn toward(ideal: Face, feature: Feature, wanted: Level) -> Level {
+  if ideal.level(feature) == 0 { top_level - wanted } else { wanted }
+}

@@ -1,0 +1,74 @@
+// The Maestro is the painter to beat. He looks for a bold portrait that is still recognized, though
+// he doesn't always find the boldest.
+import ./commission { Commission }
+import ./face { Face, Feature, feature_count }
+import ./ship { Ship }
+
+// His sketches take each feature none, half or all of the way.
+const sketch_steps = 2
+
+// The same commission, as the Maestro would have painted it.
+pub fn paint(commission: Commission) -> Commission {
+  claim result.is_success() and result.ship == commission.ship and result.rate == commission.rate
+
+  fresh = Commission(commission.ship, commission.portrait.ideal, commission.rate)
+  var best = fresh
+  for sketch in best_sketches(fresh) {
+    invariant best.is_success() and best.ship == commission.ship and best.rate == commission.rate
+
+    attempt = copy_sketch(fresh, embolden(sketch, fresh.ship, fresh.portrait.ideal))
+    if attempt.is_success() and attempt.fee() > best.fee() { best = attempt }
+  }
+
+  best
+}
+
+fn copy_sketch(fresh: Commission, sketch: Face) -> Commission {
+  claim result.ship == fresh.ship and result.rate == fresh.rate
+
+  var work = fresh
+  for feature in Feature.all {
+    for _ in 0..(sketch.level(feature) - fresh.portrait.truth.level(feature)).abs() { work.touch() }
+    work.move_on()
+  }
+
+  work
+}
+
+// The few most flattering sketches in which the sitter is recognized.
+fn best_sketches(fresh: Commission) -> List<Face> {
+  (truth, ideal) = (fresh.portrait.truth, fresh.portrait.ideal)
+  var sketches = List<(Int, Face)>()
+  for number in 0..(sketch_steps + 1).pow(feature_count) {
+    var sketch = truth, digits = number, flattery = 0
+    for feature in Feature.all {
+      room = ideal.level(feature) - truth.level(feature)
+      shift = room * (digits % (sketch_steps + 1)) / sketch_steps
+      sketch.set(feature, truth.level(feature) + shift)
+      flattery += shift.abs()
+      digits /= sketch_steps + 1
+    }
+
+    if fresh.ship.recognizes_sitter(sketch) { sketches.push((flattery, sketch)) }
+  }
+
+  sketches.sort_by(((flattery, _)) => -flattery)
+  sketches.truncate(6)
+  sketches.map(((_, sketch)) => sketch)
+}
+
+// Adds touches, wherever one is safe, until none is.
+fn embolden(sketch: Face, ship: Ship, ideal: Face) -> Face {
+  var boldest = sketch
+  loop {
+    before = boldest
+    for feature in Feature.all {
+      level = boldest.level(feature)
+      var bolder = boldest
+      bolder.set(feature, level + (ideal.level(feature) - level).clamp(-1, 1))
+      if ship.recognizes_sitter(bolder) { boldest = bolder }
+    }
+
+    if boldest == before { return boldest }
+  }
+}
