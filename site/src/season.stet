@@ -1,0 +1,86 @@
+// A season is a game: five commissions, each painted, shipped and judged in turn.
+import random
+import ./casting
+import ./commission { Commission, Rate, follows }
+import ./ship { Role }
+
+pub const commission_count = 5
+
+// The same number always gives the same season, so that friends can compare purses.
+pub type Seed = Int where 1 <= it <= 999_999
+
+pub type Stage = studio | voyage | wedding | gallery
+
+pub type Season {
+  pub readonly seed: Seed,
+  pub readonly commissions: List<Commission>,
+  pub readonly index: Int = 0,
+  pub readonly stage: Stage = :studio,
+}
+  claim @commissions.size == commission_count and 0 <= @index < commission_count
+  // Only a finished portrait leaves the studio.
+  claim @stage == :studio or @commissions[@index].portrait.is_finished()
+  claim every earlier in 0..@index { @commissions[earlier].portrait.is_finished() }
+
+// The ships get more crowded as the pay gets better.
+table others_aboard(number: Rate) -> List<Role> {
+  1    => [:cousin, :cook]
+  2    => [:cousin, :cook, :captain]
+  3    => [:cousin, :cook, :chaplain, :jester]
+  4    => [:cousin, :cook, :captain, :chaplain, :jester]
+  else => [:cousin, :cook, :captain, :jester, :goat]
+}
+
+pub fn Season.new(seed: Seed) -> Season {
+  var rng = random.new(seed)
+  var commissions = List<Commission>()
+  for number in 1..=commission_count {
+    commissions.push(casting.cast(edit rng, others_aboard(number), number))
+  }
+
+  Season { seed, commissions }
+}
+
+pub fn Season.commission(self) -> Commission { @commissions[@index] }
+pub fn Season.is_last(self) -> Bool { @index == commission_count - 1 }
+
+// A fee reaches the purse at the wedding, so the purse doesn't give the verdict away.
+pub fn Season.purse(self) -> Int {
+  judged_count = if @stage is :studio | :voyage { @index } else { @index + 1 }
+  @commissions[..judged_count].sum(commission => commission.earnings())
+}
+
+// The three methods below are the only ways to change a season, and each of them keeps this.
+spec fn keeps_the_past(earlier: Season, later: Season) -> Bool {
+  every i in 0..commission_count { follows(earlier.commissions[i], later.commissions[i]) }
+}
+
+pub fn Season.touch(edit self) {
+  claim keeps_the_past(old self, self)
+
+  @commissions[@index].touch()
+}
+
+pub fn Season.move_on(edit self) {
+  claim keeps_the_past(old self, self)
+
+  @commissions[@index].move_on()
+}
+
+// Goes on to the next stage, but only from the one that is named, so asking twice does no harm.
+pub fn Season.leave(edit self, stage: Stage) {
+  claim keeps_the_past(old self, self) and @commissions == old @commissions
+  claim stage == old @stage or identical(self, old self)
+
+  if stage != @stage { return }
+  match stage {
+    :studio => if @commission().portrait.is_finished() { @stage = :voyage }
+    :voyage => @stage = :wedding
+    :wedding if @is_last() => @stage = :gallery
+    :wedding => {
+      @index += 1
+      @stage = :studio
+    }
+    :gallery => {}
+  }
+}

@@ -1,0 +1,43 @@
+fn paint(edit season: Season, touches: Int) {
+  for _ in 0..6 {
+    for _ in 0..touches { season.touch() }
+    season.move_on()
+  }
+}
+
+test "a seed gives the same season every time, and another seed doesn't" {
+  expect Season(7) == Season(7)
+  expect Season(7).commissions != Season(8).commissions
+}
+
+test "an unfinished portrait can't be shipped" {
+  var season = Season(1)
+  season.move_on()
+  season.leave(:studio)
+  expect season.stage == :studio
+}
+
+test "a fee reaches the purse at the wedding, and only once" {
+  var season = Season(1)
+  paint(edit season, 2)
+  season.leave(:studio)
+  season.leave(:studio)
+  expect season.stage == :voyage and season.purse() == 0
+  season.leave(:voyage)
+  expect season.purse() == 37
+  season.leave(:wedding)
+  season.leave(:wedding)
+  expect season.index == 1 and season.purse() == 37
+}
+
+test "an honest painter earns five retainers, and a shameless one nothing" (seed: Seed) {
+  for (touches, purse) in [(0, 125), (100, 0)] {
+    var season = Season(seed)
+    for _ in 0..5 {
+      paint(edit season, touches)
+      for stage in [Stage.studio, Stage.voyage, Stage.wedding] { season.leave(stage) }
+    }
+
+    expect season.stage == :gallery and season.purse() == purse
+  }
+}
