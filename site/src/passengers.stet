@@ -1,0 +1,42 @@
+// Everyone who will sail with the portrait, and how each differs from the sitter.
+import ./commission { Commission }
+import ./face { Feature }
+import ./figure { Bust }
+import ./people { People, color }
+import ./reading { Quirk, quirks }
+import ./words
+
+pub view Passengers(commission: Commission, people: People) {
+  <section class="passengers" aria-labelledby="aboard">
+    <h2 id="aboard">"Sailing with the portrait"</h2>
+    <ul class="crowd-{commission.ship.passengers.size}">
+      for place, passenger in commission.ship.passengers {
+        <li
+          class="passenger alive"
+          style.--color={color(passenger.role)}
+          style.--blink-delay="{place * 830}ms"
+        >
+          <Bust aria-hidden="true" face={passenger.face} costume={people.costume(passenger.role)}/>
+          <h3>{people.label(passenger.role)}</h3>
+          <p>
+            if passenger.role == :sitter { <span class="quirk">"your sitter"</span> }
+            for quirk in quirks(commission, passenger) {
+              <QuirkLine quirk={quirk} current={commission.portrait.current()}/>
+            }
+          </p>
+        </li>
+      }
+    </ul>
+    <p class="legend">
+      <span><b class="threat">"▲"</b>" Flatter this, and the portrait grows like them."</span>
+      <span><b class="refuge">"▽"</b>" Flatter this, and it grows less like them."</span>
+    </p>
+  </section>
+}
+
+view QuirkLine(quirk: Quirk, current: Feature?) {
+  <span class="quirk" class.current={current == quirk.feature}>
+    if quirk.is_threat { <b class="threat">"▲ "</b> } else { <b class="refuge">"▽ "</b> }
+    {words.comparison(quirk.feature, quirk.is_large)}
+  </span>
+}
