@@ -1,6 +1,6 @@
 // Draws a person from the shoulders up. Every size comes straight from the face's six levels.
 import ./costume { BackHair, Clothes, Costume, Fringe, Headwear }
-import ./face { Face, Level, top_level }
+import ./face { Face, Feature, Level, top_level }
 
 // A mood bends the mouth and the eyebrows, and changes the size of nothing.
 pub table Mood | smile: F64 | worry: F64 {
@@ -14,6 +14,23 @@ fn size(level: Level, smallest: F64, largest: F64) -> F64 {
   smallest + (largest - smallest) * F64(level) / F64(top_level)
 }
 
+fn eye_height(face: Face) -> F64 { size(face.neck, 102.0, 168.0) }
+fn crown_height(face: Face) -> F64 { size(face.brow, 42.0, 94.0) }
+fn nose_tip(level: Level) -> F64 { size(level, 13.0, 86.0) }
+
+// A point at the edge of a feature, where a brush can work without hiding it.
+pub fn place_of(feature: Feature, face: Face) -> (F64, F64) {
+  eye_line = -eye_height(face)
+  match feature {
+    :brow => (34.0, eye_line - crown_height(face) + 24.0)
+    :eyes => (size(face.eyes, 30.0, 44.0), eye_line + 3.0)
+    :nose => (nose_tip(face.nose), eye_line + 27.0)
+    :ears => (size(face.ears, 55.0, 98.0), eye_line)
+    :mouth => (size(face.mouth, 12.0, 40.0), eye_line + 49.0)
+    :neck => (16.0, (eye_line + 20.0) / 2.0)
+  }
+}
+
 // All busts have the same scale, so that they can be compared by eye.
 pub view Bust(face: Face, costume: Costume, mood: Mood = :calm, ...svg) {
   <svg viewBox="-112 -308 224 308" ...><Figure face={face} costume={costume} mood={mood}/></svg>
@@ -21,8 +38,8 @@ pub view Bust(face: Face, costume: Costume, mood: Mood = :calm, ...svg) {
 
 // The origin is the middle of the bottom edge, and the figure looks a little to the right.
 pub view Figure(face: Face, costume: Costume, mood: Mood = :calm) {
-  live eye_line = -size(face.neck, 102.0, 168.0)
-  live crown = size(face.brow, 42.0, 94.0)
+  live eye_line = -eye_height(face)
+  live crown = crown_height(face)
 
   <g class="figure" fill={costume.skin}>
     <g transform="translate(0 {@eye_line})"><BackHair costume={costume} crown={@crown}/></g>
@@ -92,7 +109,7 @@ view Eyes(level: Level, mood: Mood) {
 }
 
 view Nose(level: Level) {
-  live tip = size(level, 13.0, 86.0)
+  live tip = nose_tip(level)
   live bulb = size(level, 4.0, 9.0)
 
   <path

@@ -16,3 +16,19 @@ pub table comparison(feature: Feature, is_large: Bool) -> Str {
   :neck  | true  => "longer neck"
   :neck  | false => "shorter neck"
 }
+
+// What a suitor writes about each feature.
+pub table wish(feature: Feature, is_large: Bool) -> Str {
+  :brow  | true  => "A brow like a sea cliff"
+  :brow  | false => "A brow untroubled by thought"
+  :eyes  | true  => "The eyes of a startled owl"
+  :eyes  | false => "Eyes like currants in a bun"
+  :nose  | true  => "A nose that arrives first"
+  :nose  | false => "The merest rumor of a nose"
+  :ears  | true  => "Ears that could catch a breeze"
+  :ears  | false => "Ears too small for gossip"
+  :mouth | true  => "A mouth to fit a whole pie"
+  :mouth | false => "A mouth like a buttonhole"
+  :neck  | true  => "A neck to see over hedges"
+  :neck  | false => "No neck to speak of"
+}

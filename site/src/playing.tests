@@ -1,0 +1,29 @@
+// The page tests play season 1, and their answers are worked out from its first commission:
+//
+//                     brow  eyes  nose  ears  mouth  neck
+//     Prince Fenwick    59    67    32    64     43    39
+//     the cousin        57    66    36    33     19    70
+//     the cook          83    67    33    65     82    73
+//     the ideal          0     0   100     0    100   100
+import test_tabs { BrowserTab, css, open_tab, wait }
+
+pub const brush = css("#brush")
+
+pub fn begin() -> BrowserTab { open_tab("/?season=1") }
+
+// How long to hold for this many touches. The first comes after 200 ms, and the rest at this pace.
+pub fn time_for(touches: Int, pace: Duration = 50ms) -> Duration {
+  200ms + pace * touches - pace / 2
+}
+
+// Paints one feature for each number, with that many touches.
+pub fn paint(tab: BrowserTab, strokes: [Int], pace: Duration = 50ms) {
+  for touches in strokes {
+    tab.key_down("space")
+    wait(time_for(touches, pace: pace))
+    tab.key_up("space")
+  }
+}
+
+// What the letter shows beside each feature that has been begun.
+pub fn gains(tab: BrowserTab) -> List<Text> { tab.texts(css(".gain")) }

@@ -1,0 +1,35 @@
+.studio {
+  display: grid;
+  grid-template-columns: minmax(16rem, 19.5rem) minmax(20rem, 1fr) minmax(23rem, 26rem);
+  align-items: center;
+  gap: 2rem;
+}
+
+.easel { display: grid; justify-items: center; gap: 0.5rem }
+figure { display: grid; justify-items: center }
+
+.canvas {
+  width: clamp(13rem, (100dvh - 21rem) * 0.824, 26rem);
+  max-width: 100%;
+  overflow: visible;
+  box-shadow: 0 0.6rem 1.6rem #000a;
+}
+
+figcaption { z-index: 1; min-width: 11rem; margin-top: -1.1rem; font-size: 1.15rem }
+
+.brush { transition: translate 0.3s ease-out }
+.brush.busy { transition-duration: 0.05s }
+.wrist { transform: rotate(35deg) translateX(8px) }
+.busy .wrist { transform: rotate(35deg) }
+
+.controls { display: grid; gap: 0.4rem; width: min(100%, 28rem) }
+#brush { touch-action: none; user-select: none; -webkit-user-select: none; -webkit-touch-callout: none }
+.hint { color: var(--faint); font-size: 0.88rem; text-align: center }
+
+@media (prefers-reduced-motion: no-preference) {
+  .busy .wrist { animation: dab 0.14s ease-in-out infinite alternate }
+}
+
+@keyframes dab {
+  to { transform: translate(-3px, -5px) rotate(42deg) }
+}

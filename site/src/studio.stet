@@ -1,0 +1,88 @@
+// The screen on which a portrait is painted.
+import ./face { Feature }
+import ./figure { place_of }
+import ./game
+import ./letter { Letter }
+import ./painting { Painting }
+import ./passengers { Passengers }
+
+pub view Studio() {
+  <div class="studio">
+    <Letter commission={game.commission} people={game.people}/>
+    <section class="easel" aria-label="The easel">
+      <Canvas/>
+      <div class="controls">
+        if game.commission.portrait.current() is some(feature) {
+          <BrushButton feature={feature}/>
+        }
+      </div>
+    </section>
+    <Passengers commission={game.commission} people={game.people}/>
+  </div>
+}
+
+view Canvas() {
+  live portrait = game.commission.portrait
+
+  <figure>
+    <Painting
+      class="canvas"
+      role="img"
+      aria-label="The portrait of {game.people.name(:sitter)}"
+      face={@portrait.face}
+      costume={game.people.costume(:sitter)}
+    >
+      if @portrait.current() is some(feature) {
+        (x, y) = place_of(feature, @portrait.face)
+        <g
+          class="brush"
+          class.busy={game.grip is not none and @portrait.can_flatter()}
+          style.translate="{x}px {y}px"
+        >
+          <Paintbrush/>
+        </g>
+      }
+    </Painting>
+    <figcaption class="plaque">"Fee: {game.commission.fee().with_commas()} crowns"</figcaption>
+  </figure>
+}
+
+// The origin is the brush's tip.
+view Paintbrush() {
+  <g class="wrist" stroke="#3a2418" stroke-width="1.5" stroke-linejoin="round">
+    <path d="M30-4 118-2Q122 0 118 2L30 4Z" fill="#8a4a22"/>
+    <path d="M19-4H33V4H19Z" fill="#cfd2cf"/>
+    <path d="M0 0Q10-9 19-4V4Q10 8 0 0Z" fill="#e88f78"/>
+  </g>
+}
+
+view BrushButton(feature: Feature) {
+  <button
+    id="brush"
+    class="grand"
+    class.held={game.grip is not none}
+    autofocus
+    on.pointerdown={if event.button == 0 { game.press(:pointer(event.id)) }}
+    // With a handler for moves, the button hears the release even if the pointer has slid off it.
+    on.pointermove={}
+    on.pointerup={game.release(:pointer(event.id))}
+    on.pointercancel={game.release(:pointer(event.id))}
+    on.contextmenu.prevent={}
+    on.keydown={if event.key is " " | "Enter" { hold_key(event) }}
+  >
+    if game.grip is none {
+      "Hold to flatter the {feature.name}"
+    } else if game.commission.portrait.can_flatter() {
+      "Let go to keep the {feature.name}"
+    } else {
+      "Perfection! Now let go"
+    }
+  </button>
+  <p class="hint">"Or hold Space. A quick tap leaves a feature as it is."</p>
+}
+
+// A key that was already down on the last screen only repeats, and mustn't start a stroke.
+pub fn hold_key(event: KeyEvent) {
+  event.prevent_default()
+  if not event.repeat { game.press(:key(event.key)) }
+}

@@ -1,0 +1,113 @@
+import test_tabs { css, open_blank_tab, wait }
+import ./playing { begin, brush, gains, paint, time_for }
+
+with test_tabs
+
+test "every passenger is shown beforehand, with how they differ from the sitter" {
+  tab = begin()
+  expect tab.texts(css(".passenger h3")) == ["Prince Fenwick", "The cousin", "The cook"]
+  expect tab.texts(css(".passenger:nth-child(2) .quirk"))
+    == ["▲ smaller ears", "▲ longer neck", "▽ smaller mouth"]
+  expect tab.texts(css(".passenger:nth-child(3) .quirk"))
+    == ["▲ wider mouth", "▲ longer neck", "▽ higher brow"]
+}
+
+test "the letter asks for the suitor's ideal" {
+  expect begin().texts(css(".wish")) == [
+    "A brow untroubled by thought", "Eyes like currants in a bun", "A nose that arrives first",
+    "Ears too small for gossip", "A mouth to fit a whole pie", "A neck to see over hedges",
+  ]
+}
+
+test "holding the button raises the fee, and letting go moves on for good" {
+  tab = begin()
+  tab.hover("Hold to flatter the brow")
+  tab.pointer_down()
+  wait(time_for(12))
+  expect tab.texts(brush) == ["Let go to keep the brow"]
+  expect tab.is_visible("Fee: 37 crowns")
+  tab.pointer_up()
+  wait(5s)
+  expect tab.texts(brush) == ["Hold to flatter the eyes"]
+  paint(tab, [7])
+  expect gains(tab) == ["+12", "+7", "+0"] and tab.is_visible("Fee: 44 crowns")
+}
+
+test "the canvas shows the portrait, while the sitter stays the same" {
+  tab = begin()
+  eye = "g[transform='translate(-14 0)'] .eyes"
+  paint(tab, [0, 17])
+  expect tab.attribute(css(".canvas {eye}"), "rx") == "10.75"
+  expect tab.attribute(css(".passenger:first-child {eye}"), "rx") == "13.215"
+}
+
+test "a quick tap leaves a feature as it is" {
+  tab = begin()
+  tab.click(brush)
+  wait(1s)
+  expect gains(tab) == ["+0", "+0"] and tab.is_visible("Fee: 25 crowns")
+}
+
+test "the brush stops at the ideal, and waits to be let go" {
+  tab = begin()
+  tab.key_down("enter")
+  wait(1m)
+  tab.key_repeat("enter")
+  expect gains(tab) == ["+59"] and tab.texts(brush) == ["Perfection! Now let go"]
+  tab.key_up("enter")
+  expect gains(tab) == ["+59", "+0"]
+}
+
+test "a stroke ends even if the pointer has slid off the button" {
+  tab = begin()
+  tab.hover(brush)
+  tab.pointer_down()
+  wait(time_for(3))
+  tab.hover(css(".letter"))
+  tab.pointer_up()
+  wait(1s)
+  expect gains(tab) == ["+3", "+0"]
+}
+
+test "a key and the pointer at once make one stroke" {
+  tab = begin()
+  tab.key_down("space")
+  wait(time_for(2))
+  tab.click(brush)
+  tab.press("a")
+  wait(150ms)
+  tab.key_up("space")
+  expect gains(tab) == ["+5", "+0"]
+}
+
+test "leaving the page ends the stroke, and the late release does nothing" {
+  tab = begin()
+  tab.key_down("space")
+  wait(time_for(4))
+  tab.hide()
+  wait(5s)
+  tab.show()
+  tab.key_repeat("space")
+  wait(1s)
+  tab.key_up("space")
+  expect gains(tab) == ["+4", "+0"]
+}
+
+test "an interrupted touch ends the stroke" {
+  tab = open_blank_tab()
+  tab.add_touch_screen()
+  tab.visit("/?season=1")
+  tab.finger_down(brush, 10.0, 10.0)
+  wait(time_for(6))
+  tab.cancel_touch()
+  wait(1s)
+  expect gains(tab) == ["+6", "+0"]
+}
+
+test "Space still paints after a click on the wall, and a right click doesn't" {
+  tab = begin()
+  tab.right_click(brush)
+  tab.click(css(".letter"))
+  paint(tab, [9])
+  expect gains(tab) == ["+9", "+0"]
+}
