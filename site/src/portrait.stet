@@ -32,6 +32,13 @@ pub fn Portrait.current(self) -> Feature? { Feature.all.get(@painted_count) }
 pub fn Portrait.is_painted(self, feature: Feature) -> Bool { Int(feature) < @painted_count }
 pub fn Portrait.is_finished(self) -> Bool { @painted_count == feature_count }
 
+// The face without the stroke that is under way.
+pub fn Portrait.dry_face(self) -> Face {
+  var dry = @face
+  if @current() is some(feature) { dry.set(feature, @truth.level(feature)) }
+  dry
+}
+
 // Whether the brush would still change anything.
 pub fn Portrait.can_flatter(self) -> Bool {
   feature = @current() else return false

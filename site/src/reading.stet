@@ -1,8 +1,8 @@
 // What can be read from the faces aboard, to help the painter judge the risk.
 import ./casting { appeal }
 import ./commission { Commission }
-import ./face { Feature }
-import ./ship { Passenger }
+import ./face { Face, Feature, Level, doubts }
+import ./ship { Passenger, Role, Ship }
 
 // A smaller difference from the sitter than this is hard to see.
 const noticeable = 10
@@ -23,4 +23,45 @@ pub fn quirks(commission: Commission, passenger: Passenger) -> List<Quirk> {
   }
 
   found.sorted_by(quirk => not quirk.is_threat)
+}
+
+// Where a passenger stands on a feature's scale. Pins that would overlap are in different rows.
+pub data Pin { key role: Role, appeal: Level, row: Int }
+
+// A pin's label covers about this much of the scale.
+const pin_width = 17
+
+// There's a pin for the sitter, and for each passenger who clearly differs in this feature.
+pub fn pins(commission: Commission, feature: Feature) -> List<Pin> {
+  var placed = List<Pin>()
+  for passenger in commission.ship.passengers {
+    differs = quirks(commission, passenger).any(quirk => quirk.feature == feature)
+    if passenger.role != :sitter and not differs { continue }
+    position = appeal(passenger.face, commission.portrait.ideal, feature)
+    var row = 0
+    while placed.any(pin => pin.row == row and (pin.appeal - position).abs() < pin_width) {
+      row += 1
+    }
+
+    placed.push(Pin { role: passenger.role, appeal: position, row })
+  }
+
+  placed
+}
+
+// How a picture would be received if it sailed as it is.
+pub type Outlook = safe | near(Role) | mistaken(Role)
+
+// A lead of fewer doubts than this can be lost in about a dozen touches.
+const narrow_lead = 1000
+
+pub fn outlook(ship: Ship, picture: Face) -> Outlook {
+  claim (result is :mistaken(_)) == not ship.recognizes_sitter(picture)
+  claim if result is :mistaken(role) { role == ship.greeted(picture).role }
+
+  greeted = ship.greeted(picture)
+  if greeted.role != :sitter { return :mistaken(greeted.role) }
+  rival = ship.passengers[1..].min_by(other => doubts(picture, other.face)) else return :safe
+  lead = doubts(picture, rival.face) - doubts(picture, ship.sitter())
+  if lead < narrow_lead { :near(rival.role) } else { :safe }
 }

@@ -5,6 +5,7 @@
   gap: 2rem;
 }
 
+.desk { display: grid; gap: 1rem }
 .easel { display: grid; justify-items: center; gap: 0.5rem }
 figure { display: grid; justify-items: center }
 
@@ -24,7 +25,7 @@ figcaption { z-index: 1; min-width: 11rem; margin-top: -1.1rem; font-size: 1.15r
 
 .controls { display: grid; gap: 0.4rem; width: min(100%, 28rem) }
 #brush { touch-action: none; user-select: none; -webkit-user-select: none; -webkit-touch-callout: none }
-.hint { color: var(--faint); font-size: 0.88rem; text-align: center }
+.hint { margin-top: 0.25rem; color: var(--faint); font-size: 0.88rem; text-align: center }
 
 @media (prefers-reduced-motion: no-preference) {
   .busy .wrist { animation: dab 0.14s ease-in-out infinite alternate }

@@ -1,18 +1,24 @@
 // The screen on which a portrait is painted.
+import ./apprentice { Apprentice }
 import ./face { Feature }
 import ./figure { place_of }
 import ./game
+import ./gauge { Gauge }
 import ./letter { Letter }
 import ./painting { Painting }
 import ./passengers { Passengers }
 
 pub view Studio() {
   <div class="studio">
-    <Letter commission={game.commission} people={game.people}/>
+    <div class="desk">
+      <Letter commission={game.commission} people={game.people}/>
+      <Apprentice commission={game.commission} people={game.people}/>
+    </div>
     <section class="easel" aria-label="The easel">
       <Canvas/>
       <div class="controls">
         if game.commission.portrait.current() is some(feature) {
+          <Gauge commission={game.commission} feature={feature}/>
           <BrushButton feature={feature}/>
         }
       </div>

@@ -111,3 +111,36 @@ test "Space still paints after a click on the wall, and a right click doesn't" {
   paint(tab, [9])
   expect gains(tab) == ["+9", "+0"]
 }
+
+test "the ruler pins whoever differs in the current feature, and shows the stroke" {
+  tab = begin()
+  expect tab.texts(css(".pin")) == ["sitter", "cook"]
+  expect tab.count(css(".pin[style*='left: 17%']", text: "cook")) == 1
+  paint(tab, [0, 0, 0, 0, 0])
+  tab.key_down("space")
+  wait(time_for(20))
+  for (name, position, row) in [("sitter", 39, 0), ("cousin", 70, 0), ("cook", 73, 1)] {
+    expect tab.count(css(".pin[style*='left: {position}%'][style*='--row: {row}']", text: name))
+      == 1
+  }
+
+  expect tab.count(css(".stroke[style*='left: 39%'][style*='width: 20%']")) == 1
+}
+
+// The cousin starts 2,519 doubts behind the sitter. Each touch of the ears takes 62 from that, and
+// each touch of the mouth adds 48.
+test "the apprentice judges each stroke, but only once it's too late" {
+  tab = begin()
+  whisper = css(".apprentice p")
+  paint(tab, [0, 0, 0])
+  expect tab.texts(whisper) == ["Anyone would still know Prince Fenwick."]
+  tab.key_down("space")
+  wait(time_for(41))
+  expect tab.texts(whisper) == ["Anyone would still know Prince Fenwick."]
+  tab.key_up("space")
+  expect tab.texts(whisper) == ["Master, that’s the cousin! Is there a ▽ left to save us?"]
+  paint(tab, [1])
+  expect tab.texts(whisper) == ["Careful. It has a look of the cousin."]
+  paint(tab, [50])
+  expect tab.texts(whisper) == ["I can’t look, Master."]
+}

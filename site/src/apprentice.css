@@ -1,0 +1,13 @@
+.apprentice {
+  min-height: 5.2rem;
+  padding: 0.5rem 0.9rem;
+  border-radius: 0.9rem 0.9rem 0.9rem 0.1rem;
+  background: #0b1b18b3;
+  line-height: 1.3;
+  transition: background-color 0.3s;
+}
+
+.uneasy { background: #6e5010 }
+.alarmed { background: #85232a }
+small { color: inherit; font-size: 0.85rem; opacity: 0.8 }
+p { font-size: 1.08rem; font-style: italic }

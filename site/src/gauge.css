@@ -1,0 +1,50 @@
+.gauge { display: flex; align-items: end; gap: 0.4rem; height: 5.4rem; padding: 0 0 0.3rem 0.6rem; isolation: isolate }
+
+.ruler {
+  position: relative;
+  flex: 1;
+  height: 1rem;
+  border-radius: 0.15rem;
+  background:
+    linear-gradient(90deg, #33211a88 1px, #0000 0) 0 0 / 10% 60% repeat-x,
+    linear-gradient(90deg, #33211a55 1px, #0000 0) 0 0 / 2% 30% repeat-x,
+    #e4d2a6;
+}
+
+.stroke { position: absolute; inset-block: 0; background: #d0424a }
+
+/* The brush's own mark is at the wet end of the stroke. */
+.stroke::after {
+  content: "";
+  position: absolute;
+  inset: -0.2rem -3px;
+  left: auto;
+  width: 6px;
+  border-radius: 3px;
+  background: white;
+  box-shadow: 0 0 0 1px var(--ink);
+}
+
+.pin {
+  position: absolute;
+  bottom: 100%;
+  z-index: calc(9 - var(--row));
+  width: 2px;
+  height: calc(0.4rem + var(--row) * 1.15rem);
+  margin-left: -1px;
+  background: color-mix(in oklab, var(--color) 70%, white);
+}
+
+.pin span {
+  position: absolute;
+  bottom: 100%;
+  padding: 0 0.35rem;
+  border-radius: 0.25rem;
+  background: color-mix(in oklab, var(--color) 78%, black);
+  color: white;
+  font-size: 0.85rem;
+  line-height: 1.08rem;
+  translate: -50%;
+}
+
+.ideal { color: #ff9a88; font-size: 1.3rem; line-height: 1rem }
