@@ -10,3 +10,8 @@ main {
   color: var(--cream);
   background: none;
 }
+
+header { display: flex; align-items: center; gap: 1.4rem; min-height: 2.6rem; white-space: nowrap }
+h1 { margin-right: auto; color: var(--gold); font-size: 1.5rem; font-style: italic; font-weight: 400 }
+.progress { color: var(--faint) }
+.purse b { color: var(--gold); font-size: 1.2rem; font-variant-numeric: lining-nums }

@@ -1,15 +1,29 @@
 // A game in which a court painter flatters a portrait, but not so much that the wrong person is
 // wed.
+import ./arrival { Arrival }
 import ./game
+import ./season { commission_count }
 import ./studio { Studio, hold_key }
 
 view Page() {
-  <main
-    class="dark"
-    // Space holds the brush even if a click on the wall has taken the focus from its button.
-    on.keydown={if event.key == " " and event.target_is_self { hold_key(event) }}
-    on.keyup={game.release(:key(event.key))}
-  >
-    <Studio/>
+  <main class="dark" on.keydown={hear_key(event)} on.keyup={game.release(:key(event.key))}>
+    <Masthead/>
+    if game.season.stage == :studio { <Studio/> } else { <Arrival/> }
   </main>
+}
+
+fn hear_key(event: KeyEvent) {
+  // A held Enter would otherwise press the button of each screen as it appeared.
+  if event.key == "Enter" and event.repeat { event.prevent_default() }
+
+  // Space holds the brush even if a click on the wall has taken the focus from its button.
+  if event.key == " " and event.target_is_self and game.season.stage == :studio { hold_key(event) }
+}
+
+view Masthead() {
+  <header>
+    <h1>"A Flattering Likeness"</h1>
+    <p class="progress">"Commission {game.season.index + 1} of {commission_count}"</p>
+    <p class="purse">"Purse: " <b>{game.season.purse().with_commas()}</b></p>
+  </header>
 }

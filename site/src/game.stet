@@ -1,7 +1,8 @@
 // The season that is being played.
 import router
+import ./face { feature_count }
 import ./people { People }
-import ./season { Season, Seed }
+import ./season { Season, Seed, Stage }
 
 pub var season = Season(invited_seed() else random_seed())
 
@@ -12,6 +13,41 @@ pub live people = People.of(@season.seed, @season.index)
 fn invited_seed() -> Seed? { Seed.of(try (try router.query("season")).to_int()) }
 
 fn random_seed() -> Seed { 1 + Random.below(999_999) }
+
+// For a moment after a screen appears, it takes no presses. Otherwise a double click could skip a
+// wedding, or spend the first feature of the next portrait.
+action settle() {
+  restart if running
+
+  await sleep(400ms)
+}
+
+// Answers the button that leads on from this stage.
+pub fn go_on(from: Stage) {
+  if not settle.running { leave(from) }
+}
+
+fn leave(stage: Stage) {
+  @season.leave(stage)
+  @compared_count = 0
+  settle()
+}
+
+// How many features the suitor has looked at so far, during the voyage's last moments.
+var compared_count = 0
+pub live shown_count = if @season.stage == :voyage { @compared_count } else { feature_count }
+
+task sail {
+  run while @season.stage == :voyage
+
+  await sleep(2600ms)
+  for count in 1..=feature_count {
+    @compared_count = count
+    await sleep(700ms)
+  }
+
+  leave(:voyage)
+}
 
 // Whatever is holding the brush down. Only the same thing can let it go, so a second finger or a
 // stray key doesn't end a stroke.
@@ -26,7 +62,7 @@ const hesitation = 200ms
 live pace = 50ms - 5ms * @season.index
 
 pub fn press(by: Grip) {
-  if @grip is not none or @commission.portrait.is_finished() { return }
+  if @grip is not none or settle.running or @commission.portrait.is_finished() { return }
   @grip = by
   flatter()
 }

@@ -27,3 +27,17 @@ pub fn paint(tab: BrowserTab, strokes: [Int], pace: Duration = 50ms) {
 
 // What the letter shows beside each feature that has been begun.
 pub fn gains(tab: BrowserTab) -> List<Text> { tab.texts(css(".gain")) }
+
+// Presses a screen's button, once the screen has settled.
+pub fn go_on(tab: BrowserTab) {
+  wait(1s)
+  tab.press("enter")
+  wait(1s)
+}
+
+// Paints a whole portrait, and goes on as far as the wedding.
+pub fn deliver(tab: BrowserTab, strokes: [Int], pace: Duration = 50ms) {
+  paint(tab, strokes, pace: pace)
+  go_on(tab)
+  go_on(tab)
+}

@@ -23,7 +23,8 @@ figcaption { z-index: 1; min-width: 11rem; margin-top: -1.1rem; font-size: 1.15r
 .wrist { transform: rotate(35deg) translateX(8px) }
 .busy .wrist { transform: rotate(35deg) }
 
-.controls { display: grid; gap: 0.4rem; width: min(100%, 28rem) }
+.done { display: grid; place-items: center; height: 5.4rem; font-size: 1.15rem; font-style: italic }
+.controls { display: grid; align-content: start; min-height: 11.1rem; gap: 0.4rem; width: min(100%, 28rem) }
 #brush { touch-action: none; user-select: none; -webkit-user-select: none; -webkit-touch-callout: none }
 .hint { margin-top: 0.25rem; color: var(--faint); font-size: 0.88rem; text-align: center }
 

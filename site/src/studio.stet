@@ -20,6 +20,11 @@ pub view Studio() {
         if game.commission.portrait.current() is some(feature) {
           <Gauge commission={game.commission} feature={feature}/>
           <BrushButton feature={feature}/>
+        } else {
+          <p class="done">"The paint is dry, and the tide won’t wait."</p>
+          <button class="grand" autofocus on.click={game.go_on(:studio)}>
+            "Send it to {game.people.realm()}"
+          </button>
         }
       </div>
     </section>

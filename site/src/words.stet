@@ -1,5 +1,6 @@
 // The game's prose.
 import ./face { Feature }
+import ./ship { Role }
 
 // How a feature compares with the sitter's.
 pub table comparison(feature: Feature, is_large: Bool) -> Str {
@@ -31,4 +32,15 @@ pub table wish(feature: Feature, is_large: Bool) -> Str {
   :mouth | false => "A mouth like a buttonhole"
   :neck  | true  => "A neck to see over hedges"
   :neck  | false => "No neck to speak of"
+}
+
+// What becomes of a marriage to each passenger.
+pub table aftermath(role: Role) -> Str {
+  :sitter   => "The sea air is blamed for any differences."
+  :cousin   => "The cousin only came to carry the luggage, and has already chosen new curtains."
+  :cook     => "The cook accepts, but insists on doing the cake. The alliance is off."
+  :captain  => "The captain conducts the ceremony too, running from one side to the other."
+  :chaplain => "The chaplain, who came to bless the wedding, asks if anyone objects. Many do."
+  :jester   => "The jester keeps explaining that there has been a mistake. Everyone roars."
+  :goat     => "The goat eats the treaty. It is remembered as a long and peaceful reign."
 }

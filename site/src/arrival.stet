@@ -1,0 +1,80 @@
+// The screen on which the ship comes in, and somebody is married.
+import ./commission { Commission }
+import ./face { Feature }
+import ./game
+import ./maestro
+import ./painting { Painting }
+import ./people { People }
+import ./tally { Tally }
+import ./words
+
+pub view Arrival() {
+  live is_wedding = game.season.stage == :wedding
+
+  <div class="arrival">
+    <Tally
+      commission={game.commission}
+      people={game.people}
+      shown_count={game.shown_count}
+      is_decided={@is_wedding}
+    />
+    <section class="verdict">
+      <div role="status">
+        if @is_wedding {
+          <Verdict commission={game.commission} people={game.people}/>
+        } else {
+          <Suspense/>
+        }
+      </div>
+      if @is_wedding {
+        <Rival commission={game.commission} people={game.people}/>
+        <button class="grand" autofocus on.click={game.go_on(:wedding)}>
+          if game.season.is_last() { "Hang the gallery" } else { "Take the next commission" }
+        </button>
+      } else {
+        <button class="link" autofocus on.click={game.go_on(:voyage)}>"Skip to the wedding"</button>
+      }
+    </section>
+  </div>
+}
+
+view Suspense() {
+  <h2>
+    if Feature.all.get(game.shown_count - 1) is some(feature) {
+      "{game.people.suitor_name()} peers at the {feature.name}…"
+    } else {
+      "Six weeks at sea…"
+    }
+  </h2>
+  <p>"{game.commission.fee().with_commas()} crowns are at stake."</p>
+}
+
+view Verdict(commission: Commission, people: People) {
+  live spouse = commission.greeted().role
+
+  <h2>"{people.suitor_name()} marries {people.name(@spouse)}!"</h2>
+  <p>{words.aftermath(@spouse)}</p>
+  if commission.is_success() {
+    <p class="payment paid">"You are paid {commission.earnings().with_commas()} crowns."</p>
+  } else {
+    <p class="payment lost">"You lose your fee of {commission.fee().with_commas()} crowns."</p>
+  }
+}
+
+view Rival(commission: Commission, people: People) {
+  live his = maestro.paint(commission)
+
+  <div class="rival">
+    <Painting
+      class="miniature"
+      role="img"
+      aria-label="The Maestro's portrait"
+      face={@his.portrait.face}
+      costume={people.costume(:sitter)}
+    />
+    <p>
+      "Your rival, the Maestro, would have sent this, and earned {@his.earnings().with_commas()} crowns."
+      if commission.earnings() > @his.earnings() { " He is not taking it well." }
+    </p>
+  </div>
+}

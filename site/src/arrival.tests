@@ -1,0 +1,75 @@
+import test_tabs { css, wait }
+import ./playing { begin, deliver, gains, go_on, paint }
+
+with test_tabs
+
+const doubts = css(".doubts")
+const headline = css(".verdict h2")
+const purse = css(".purse")
+
+test "an unaltered portrait weds the sitter, for the retainer" {
+  tab = begin()
+  deliver(tab, [0, 0, 0, 0, 0, 0])
+  expect tab.texts(headline) == ["Queen Hildegund marries Prince Fenwick!"]
+  expect tab.texts(doubts) == ["0", "2,519", "3,255"]
+  expect tab.is_visible("You are paid 25 crowns.") and tab.texts(purse) == ["Purse: 25"]
+}
+
+// The portrait is 49, 67, 32, 64, 83 and 79.
+test "a wide mouth on a long neck weds the cook, and the fee is lost" {
+  tab = begin()
+  deliver(tab, [10, 0, 0, 0, 40, 40])
+  expect tab.texts(headline) == ["Queen Hildegund marries the cook!"]
+  expect tab.texts(doubts) == ["3,300", "5,219", "1,195"]
+  expect tab.texts(css(".greeted .name")) == ["The cook ♥"]
+  expect tab.is_visible("You lose your fee of 115 crowns.") and tab.texts(purse) == ["Purse: 0"]
+
+  // The cousin's mouth is 4,096 of the longest bar's 5,219, and the cook's brow is 1,156.
+  expect tab.count(css(".tally li:nth-child(2) .share[style*='78.48%']", text: "mouth")) == 1
+  expect tab.count(css(".greeted .share[style*='22.15%']", text: "brow")) == 1
+}
+
+test "the doubts are counted a feature at a time, and nothing gives the verdict away" {
+  tab = begin()
+  paint(tab, [10, 5, 0, 0, 0, 0])
+  tab.click("Send it to Brume")
+  expect tab.texts(doubts) == ["0", "0", "0"] and tab.is_visible("40 crowns are at stake.")
+  wait(3400ms)
+  expect tab.texts(headline) == ["Queen Hildegund peers at the eyes…"]
+  expect tab.texts(doubts) == ["125", "80", "1,181"]
+  expect tab.count(css(".greeted")) == 0 and tab.texts(purse) == ["Purse: 0"]
+  wait(4s)
+  expect tab.texts(css(".greeted .name")) == ["Prince Fenwick ♥"]
+    and tab.texts(purse) == ["Purse: 40"]
+}
+
+test "the next commission pays more for a quicker brush, and adds to the purse" {
+  tab = begin()
+  deliver(tab, [10, 0, 0, 0, 0, 0])
+  go_on(tab)
+  expect tab.is_visible("Commission 2 of 5") and tab.count(css(".passenger")) == 4
+  paint(tab, [0, 20], pace: 45ms)
+  expect gains(tab) == ["+0", "+40", "+0"]
+  deliver(tab, [0, 0, 0, 0])
+  expect tab.texts(purse) == ["Purse: 100"]
+}
+
+test "a double press skips no wedding, and spends no feature" {
+  tab = begin()
+  paint(tab, [0, 0, 0, 0, 0, 0])
+  go_on(tab)
+  for _ in 0..2 { tab.press("space") }
+  expect tab.is_visible("You are paid 25 crowns.")
+  wait(1s)
+  for _ in 0..2 { tab.press("space") }
+  expect gains(tab) == ["+0"]
+}
+
+test "holding Enter presses one button only" {
+  tab = begin()
+  paint(tab, [0, 0, 0, 0, 0, 0])
+  tab.key_down("enter")
+  wait(1s)
+  tab.key_repeat("enter")
+  expect tab.texts(headline) == ["Six weeks at sea…"]
+}
