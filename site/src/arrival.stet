@@ -2,6 +2,7 @@
 import ./commission { Commission }
 import ./face { Feature }
 import ./game
+import ./harbor { Harbor }
 import ./maestro
 import ./painting { Painting }
 import ./people { People }
@@ -12,6 +13,7 @@ pub view Arrival() {
   live is_wedding = game.season.stage == :wedding
 
   <div class="arrival">
+    <Harbor commission={game.commission} people={game.people} is_wedding={@is_wedding}/>
     <Tally
       commission={game.commission}
       people={game.people}

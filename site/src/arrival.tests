@@ -73,3 +73,17 @@ test "holding Enter presses one button only" {
   tab.key_repeat("enter")
   expect tab.texts(headline) == ["Six weeks at sea…"]
 }
+
+test "the quay shows the portrait, and the passenger who was greeted leaves the ship" {
+  tab = begin()
+  paint(tab, [10, 17, 0, 0, 40, 40])
+  go_on(tab)
+  expect tab.count(css(".aboard")) == 3 and tab.count(css(".spouse")) == 0
+  go_on(tab)
+  expect tab.name_of(css(".harbor svg")) == "Queen Hildegund greets the cook on the quay"
+  expect tab.count(css(".aboard")) == 2
+
+  // The cook's ears are 65 and the sitter's 64, and the portrait's eyes are 50.
+  expect tab.count(css(".spouse .ears[d^='M0 -11.38']")) == 2
+  expect tab.count(css(".picture .eyes[rx='10.75']")) == 2
+}
