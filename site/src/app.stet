@@ -1,14 +1,22 @@
 // A game in which a court painter flatters a portrait, but not so much that the wrong person is
 // wed.
+import site
 import ./arrival { Arrival }
+import ./gallery { Gallery }
 import ./game
 import ./season { commission_count }
 import ./studio { Studio, hold_key }
 
+const config = site.Config { base: "./" }
+
 view Page() {
   <main class="dark" on.keydown={hear_key(event)} on.keyup={game.release(:key(event.key))}>
     <Masthead/>
-    if game.season.stage == :studio { <Studio/> } else { <Arrival/> }
+    match game.season.stage {
+      :studio => <Studio/>
+      :voyage | :wedding => <Arrival/>
+      :gallery => <Gallery/>
+    }
   </main>
 }
 

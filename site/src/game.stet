@@ -1,5 +1,6 @@
 // The season that is being played.
 import router
+import storage
 import ./face { feature_count }
 import ./people { People }
 import ./season { Season, Seed, Stage }
@@ -8,6 +9,7 @@ pub var season = Season(invited_seed() else random_seed())
 
 pub live commission = @season.commission()
 pub live people = People.of(@season.seed, @season.index)
+pub live best_purse = storage.slot("best purse", 0)
 
 // A link can name a season, as in "?season=12".
 fn invited_seed() -> Seed? { Seed.of(try (try router.query("season")).to_int()) }
@@ -30,6 +32,16 @@ pub fn go_on(from: Stage) {
 fn leave(stage: Stage) {
   @season.leave(stage)
   @compared_count = 0
+  settle()
+  if @season.stage == :wedding {
+    purse = @season.purse()
+    @best_purse.change(best => best = max(best, purse))
+  }
+}
+
+pub fn start_new_season() {
+  if settle.running { return }
+  @season = Season(random_seed())
   settle()
 }
 

@@ -1,0 +1,53 @@
+import test_tabs { BrowserTab, css }
+import ./playing { begin, deliver, go_on }
+import ./season { Season }
+
+with test_tabs
+
+// Gives each brow ten touches, except in the first commission, which goes as it's told.
+fn play_season(tab: BrowserTab, first: [Int]) {
+  deliver(tab, first)
+  for index in 1..5 {
+    go_on(tab)
+    deliver(tab, [10, 0, 0, 0, 0, 0], pace: 50ms - 5ms * index)
+  }
+
+  go_on(tab)
+}
+
+test "the gallery shows each wedding and fee, and adds them up" {
+  tab = begin()
+  play_season(tab, [10, 17, 0, 0, 40, 40])
+  expect tab.texts(css(".plaque"))
+    == ["Prince Fenwick", "Infanta Isaura", "Lord Barnaby", "Duchess Zenobia", "Count Casimir"]
+  expect tab.texts(css(".outcome span"))
+    == ["The cook was wed", "Happily wed", "Happily wed", "Happily wed", "Happily wed"]
+  expect tab.texts(css(".outcome b"))
+    == ["0 crowns", "45 crowns", "55 crowns", "65 crowns", "75 crowns"]
+  expect tab.count(css(".blunder .work .eyes[rx='10.75']")) == 2
+  expect tab.is_visible("Painter of Inn Signs")
+
+  var maestro_purse = 0
+  for work in Season(1).commissions { maestro_purse += maestro.paint(work).fee() }
+  expect tab.texts(css("dd")) == ["240", maestro_purse.with_commas(), "240"]
+}
+
+test "the best purse outlasts a reload and a worse season" {
+  first = begin()
+  play_season(first, [10, 0, 0, 0, 0, 0])
+  first.close()
+  second = begin()
+  play_season(second, [0, 0, 0, 0, 0, 0])
+  figures = second.texts(css("dd"))
+  expect figures[0] == "265" and figures[2] == "275"
+}
+
+test "a challenge links to this season, and a new season starts afresh" {
+  tab = begin()
+  play_season(tab, [0, 0, 0, 0, 0, 0])
+  tab.click("Challenge a friend")
+  expect (tab.copied() else "").ends_with("/?season=1")
+  tab.click("Paint a new season")
+  expect tab.is_visible("Commission 1 of 5") and tab.texts(css(".purse")) == ["Purse: 0"]
+  expect tab.is_focused("Hold to flatter the brow")
+}
