@@ -6,13 +6,15 @@ import ./gallery { Gallery }
 import ./game
 import ./season { commission_count }
 import ./studio { Studio, hold_key }
+import ./welcome { Welcome }
 
 const config = site.Config { base: "./" }
 
 view Page() {
   <main class="dark" on.keydown={hear_key(event)} on.keyup={game.release(:key(event.key))}>
-    <Masthead/>
+    if game.has_begun { <Masthead/> }
     match game.season.stage {
+      :studio if not game.has_begun => <Welcome/>
       :studio => <Studio/>
       :voyage | :wedding => <Arrival/>
       :gallery => <Gallery/>
@@ -25,7 +27,7 @@ fn hear_key(event: KeyEvent) {
   if event.key == "Enter" and event.repeat { event.prevent_default() }
 
   // Space holds the brush even if a click on the wall has taken the focus from its button.
-  if event.key == " " and event.target_is_self and game.season.stage == :studio { hold_key(event) }
+  if event.key == " " and event.target_is_self and game.is_in_studio { hold_key(event) }
 }
 
 view Masthead() {

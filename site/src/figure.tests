@@ -1,9 +1,10 @@
-import test_tabs { css, open_tab }
+import test_tabs { css }
+import ./playing { begin }
 
 // The cook of season 1 has a brow of 83, eyes of 67, a nose of 33, ears of 65, a mouth of 82 and a
 // neck of 73. Each figure below is that share of the way from the smallest size to the largest.
 test "each feature is drawn at its own level" with test_tabs {
-  tab = open_tab("/?season=1")
+  tab = begin()
   for (part, attribute, position, expected) in [
     (".brow", "d", 2, 42.0 - 85.16),
     (".eyes", "rx", 0, 13.215),

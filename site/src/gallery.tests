@@ -35,6 +35,8 @@ test "the gallery shows each wedding and fee, and adds them up" {
 test "the best purse outlasts a reload and a worse season" {
   first = begin()
   play_season(first, [10, 0, 0, 0, 0, 0])
+  first.reload()
+  expect first.is_visible("Your best purse is 275 crowns.")
   first.close()
   second = begin()
   play_season(second, [0, 0, 0, 0, 0, 0])

@@ -5,10 +5,12 @@ import ./face { feature_count }
 import ./people { People }
 import ./season { Season, Seed, Stage }
 
+pub var has_begun = false
 pub var season = Season(invited_seed() else random_seed())
 
 pub live commission = @season.commission()
 pub live people = People.of(@season.seed, @season.index)
+pub live is_in_studio = @has_begun and @season.stage == :studio
 pub live best_purse = storage.slot("best purse", 0)
 
 // A link can name a season, as in "?season=12".
@@ -22,6 +24,11 @@ action settle() {
   restart if running
 
   await sleep(400ms)
+}
+
+pub fn begin() {
+  @has_begun = true
+  settle()
 }
 
 // Answers the button that leads on from this stage.

@@ -9,7 +9,11 @@ import test_tabs { BrowserTab, css, open_tab, wait }
 
 pub const brush = css("#brush")
 
-pub fn begin() -> BrowserTab { open_tab("/?season=1") }
+pub fn begin() -> BrowserTab {
+  tab = open_tab("/?season=1")
+  go_on(tab)
+  tab
+}
 
 // How long to hold for this many touches. The first comes after 200 ms, and the rest at this pace.
 pub fn time_for(touches: Int, pace: Duration = 50ms) -> Duration {

@@ -1,5 +1,5 @@
 import test_tabs { css, open_blank_tab, wait }
-import ./playing { begin, brush, gains, paint, time_for }
+import ./playing { begin, brush, gains, go_on, paint, time_for }
 
 with test_tabs
 
@@ -97,6 +97,7 @@ test "an interrupted touch ends the stroke" {
   tab = open_blank_tab()
   tab.add_touch_screen()
   tab.visit("/?season=1")
+  go_on(tab)
   tab.finger_down(brush, 10.0, 10.0)
   wait(time_for(6))
   tab.cancel_touch()
