@@ -15,3 +15,4 @@ header { display: flex; align-items: center; gap: 1.4rem; min-height: 2.6rem; wh
 h1 { margin-right: auto; color: var(--gold); font-size: 1.5rem; font-style: italic; font-weight: 400 }
 .progress { color: var(--faint) }
 .purse b { color: var(--gold); font-size: 1.2rem; font-variant-numeric: lining-nums }
+button.icon { background: none; color: var(--faint) }

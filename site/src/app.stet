@@ -1,10 +1,12 @@
 // A game in which a court painter flatters a portrait, but not so much that the wrong person is
 // wed.
+import icons { Icon }
 import site
 import ./arrival { Arrival }
 import ./gallery { Gallery }
 import ./game
 import ./season { commission_count }
+import ./sound
 import ./studio { Studio, hold_key }
 import ./welcome { Welcome }
 
@@ -35,5 +37,22 @@ view Masthead() {
     <h1>"A Flattering Likeness"</h1>
     <p class="progress">"Commission {game.season.index + 1} of {commission_count}"</p>
     <p class="purse">"Purse: " <b>{game.season.purse().with_commas()}</b></p>
+    <SoundSwitch/>
   </header>
+}
+
+view SoundSwitch() {
+  <button
+    class="ghost icon"
+    aria-label="Sound"
+    aria-pressed={sound.is_on.value}
+    on.click={
+      sound.toggle()
+
+      // After a click with the pointer, Space should still paint, and not switch the sound again.
+      if event.click_count > 0 and game.is_in_studio { Window.focus("brush") }
+    }
+  >
+    <Icon name={if sound.is_on.value { icons.volume_2 } else { icons.volume_x }}/>
+  </button>
 }

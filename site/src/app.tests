@@ -1,5 +1,5 @@
 import test_tabs { css, open_tab, wait }
-import ./playing { gains, go_on }
+import ./playing { deliver, gains, go_on, paint }
 
 with test_tabs
 
@@ -24,6 +24,23 @@ test "a link with a bad season still gives a game" {
 }
 
 test "pressing things at random breaks nothing" {
+  set_time_limit(120s)
   tab = open_tab("/")
   tab.run_random_steps(120)
+}
+
+test "a wedding plays with the sound on, and Space goes on painting once it's switched off" {
+  set_time_limit(120s)
+  tab = open_tab("/?season=1")
+  go_on(tab)
+  expect tab.attribute("Sound", "aria-pressed") == "true"
+  deliver(tab, [59, 0, 0, 0, 0, 0])
+  expect tab.is_visible("You are paid 84 crowns.")
+  go_on(tab)
+  tab.click("Sound")
+  paint(tab, [5], pace: 45ms)
+  expect gains(tab) == ["+10", "+0"]
+  tab.reload()
+  go_on(tab)
+  expect tab.attribute("Sound", "aria-pressed") == "false"
 }

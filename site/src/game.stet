@@ -4,6 +4,7 @@ import storage
 import ./face { feature_count }
 import ./people { People }
 import ./season { Season, Seed, Stage }
+import ./sound
 
 pub var has_begun = false
 pub var season = Season(invited_seed() else random_seed())
@@ -41,6 +42,7 @@ fn leave(stage: Stage) {
   @compared_count = 0
   settle()
   if @season.stage == :wedding {
+    sound.wedding(@commission.is_success())
     purse = @season.purse()
     @best_purse.change(best => best = max(best, purse))
   }
@@ -62,6 +64,7 @@ task sail {
   await sleep(2600ms)
   for count in 1..=feature_count {
     @compared_count = count
+    sound.peer(count)
     await sleep(700ms)
   }
 
@@ -94,8 +97,11 @@ action flatter() {
   restart if running
 
   await sleep(hesitation)
+  var touches = 0
   while @commission.portrait.can_flatter() {
     @season.touch()
+    touches += 1
+    sound.brush(touches)
     await sleep(@pace)
   }
 }
@@ -105,6 +111,7 @@ pub fn end_stroke() {
   flatter.stop()
   @grip = none
   @season.move_on()
+  sound.lift()
 }
 
 // A release in another window is never reported, so leaving the page counts as one.

@@ -5,12 +5,15 @@
 //     the cousin        57    66    36    33     19    70
 //     the cook          83    67    33    65     82    73
 //     the ideal          0     0   100     0    100   100
-import test_tabs { BrowserTab, css, open_tab, wait }
+import test_tabs { BrowserTab, css, open_blank_tab, wait }
 
 pub const brush = css("#brush")
 
+// The sound is off, since it would move every test to Chromium, which is slower.
 pub fn begin() -> BrowserTab {
-  tab = open_tab("/?season=1")
+  tab = open_blank_tab()
+  tab.store(:local, "sound", "false")
+  tab.visit("/?season=1")
   go_on(tab)
   tab
 }
