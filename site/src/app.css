@@ -11,8 +11,15 @@ main {
   background: none;
 }
 
-header { display: flex; align-items: center; gap: 1.4rem; min-height: 2.6rem; white-space: nowrap }
+header { display: flex; align-items: center; gap: 1.4rem; min-height: 2.6rem; scroll-margin-top: 1rem; white-space: nowrap }
 h1 { margin-right: auto; color: var(--gold); font-size: 1.5rem; font-style: italic; font-weight: 400 }
 .progress { color: var(--faint) }
 .purse b { color: var(--gold); font-size: 1.2rem; font-variant-numeric: lining-nums }
 button.icon { background: none; color: var(--faint) }
+
+@media (max-width: 44rem) {
+  main { gap: 0.2rem; padding: 0.1rem 0.6rem 1rem }
+  header { gap: 0.8rem; min-height: 2.3rem }
+  h1 { position: absolute; clip-path: inset(50%) }
+  .progress { margin-right: auto }
+}

@@ -33,7 +33,15 @@ fn hear_key(event: KeyEvent) {
 }
 
 view Masthead() {
-  <header>
+  // On a small screen, the page may have been scrolled to reach the last screen's button.
+  task start_at_top {
+    restart on game.is_in_studio, game.season.stage == :gallery
+
+    await next_draw()
+    Window.scroll_to("top")
+  }
+
+  <header id="top">
     <h1>"A Flattering Likeness"</h1>
     <p class="progress">"Commission {game.season.index + 1} of {commission_count}"</p>
     <p class="purse">"Purse: " <b>{game.season.purse().with_commas()}</b></p>

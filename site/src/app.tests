@@ -1,5 +1,5 @@
 import test_tabs { css, open_tab, wait }
-import ./playing { deliver, gains, go_on, paint }
+import ./playing { begin, brush, deliver, gains, go_on, paint }
 
 with test_tabs
 
@@ -43,4 +43,22 @@ test "a wedding plays with the sound on, and Space goes on painting once it's sw
   tab.reload()
   go_on(tab)
   expect tab.attribute("Sound", "aria-pressed") == "false"
+}
+
+test "on a phone, a full ship and the button are all on the screen at once" {
+  set_time_limit(120s)
+  tab = begin()
+  tab.resize(360, 720)
+  for _ in 0..3 {
+    deliver(tab, [0, 0, 0, 0, 0, 0])
+    expect not tab.overflows_horizontally(css("html"))
+    go_on(tab)
+  }
+
+  boxes = tab.bounding_boxes(css(".passenger")) + [tab.bounding_box(brush)]
+  expect boxes.size == 7
+  for box in boxes {
+    expect box.x >= 0.0 and box.x + box.width <= 360.0
+    expect box.y >= 0.0 and box.y + box.height <= 720.0
+  }
 }

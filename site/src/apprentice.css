@@ -11,3 +11,9 @@
 .alarmed { background: #85232a }
 small { color: inherit; font-size: 0.85rem; opacity: 0.8 }
 p { font-size: 1.08rem; font-style: italic }
+
+@media (max-width: 44rem) {
+  .apprentice { display: grid; place-items: center; min-height: 2.2rem; padding: 0 0.5rem; line-height: 1.1; text-align: center }
+  small { display: none }
+  p { font-size: 0.95rem }
+}

@@ -4,6 +4,8 @@
   align-content: start;
   align-items: start;
   gap: 0.9rem 1.8rem;
+  width: min(100%, max(58rem, (100dvh - 26rem) * 3.75));
+  margin-inline: auto;
 }
 
 .verdict {
@@ -36,3 +38,8 @@ h2 { color: inherit; font-size: 1.5rem; font-style: normal; font-weight: 700; li
 }
 
 .miniature { flex: none; width: 4.6rem }
+
+@media (max-width: 60rem) {
+  .arrival { grid-template-columns: minmax(0, 1fr) }
+  .arrival :global(.tally) { order: 1 }
+}

@@ -1,10 +1,10 @@
 .gallery { display: grid; align-content: center; gap: 1.3rem; text-align: center }
 hgroup { display: grid; gap: 0.1rem }
 hgroup p { color: var(--faint); font-size: 1.1rem }
-h2 { font-size: clamp(1.8rem, 5vw, 2.9rem); line-height: 1.1 }
+h2 { font-size: clamp(1.8rem, 5vw, 2.9rem); line-height: 1.1; outline: none }
 
-ol { display: flex; flex-wrap: wrap; justify-content: center; gap: 1.4rem 2%; margin: 0; padding: 0; list-style: none }
-li { display: grid; justify-items: center; align-content: start; width: max(9.5rem, min(18%, 27dvh)) }
+ol { display: flex; flex-wrap: wrap; justify-content: center; gap: 1.4rem max(2%, 0.9rem); margin: 0; padding: 0; list-style: none }
+li { display: grid; justify-items: center; align-content: start; width: max(8.6rem, min(18%, 28dvh)) }
 .work { width: 100%; box-shadow: 0 0.5rem 1.2rem #000a }
 .plaque { z-index: 1; margin-top: -0.7rem; padding-inline: 0.5rem }
 

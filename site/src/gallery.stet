@@ -16,7 +16,7 @@ pub view Gallery() {
   <div class="gallery">
     <hgroup>
       <p>"The court has named you"</p>
-      <h2>{@honor.title}</h2>
+      <h2 tabindex="-1" autofocus>{@honor.title}</h2>
       <p>{@honor.remark}</p>
     </hgroup>
     <ol>
@@ -30,9 +30,7 @@ pub view Gallery() {
       <div><dt>"Your best"</dt><dd>{max(@purse, game.best_purse.value).with_commas()}</dd></div>
     </dl>
     <footer>
-      <button class="grand" autofocus on.click={game.start_new_season()}>
-        "Paint a new season"
-      </button>
+      <button class="grand" on.click={game.start_new_season()}>"Paint a new season"</button>
       <Challenge/>
     </footer>
   </div>

@@ -29,3 +29,9 @@ li { display: flex; justify-content: space-between; gap: 0.5rem; padding: 0.3rem
 .painted .wish { color: var(--faded-ink); text-decoration: line-through #b02a2488 }
 .gain { font-variant-numeric: tabular-nums lining-nums }
 .terms { padding-top: 0.7rem; border-top: 1px solid #33211a33; color: var(--faded-ink); font-size: 0.92rem }
+
+@media (max-height: 46rem) {
+  .letter { gap: 0.45rem; padding-block: 0.8rem }
+  .cameo { width: 4.6rem }
+  li { padding-block: 0.2rem }
+}

@@ -1,4 +1,4 @@
-.passengers { display: grid; gap: 0.6rem; align-content: center }
+.passengers { display: grid; grid-template-columns: minmax(0, 1fr); gap: 0.6rem; align-content: center }
 
 ul {
   display: flex;
@@ -25,6 +25,7 @@ ul {
 .passenger :global(svg) {
   display: block;
   width: 100%;
+  max-height: max(6rem, 50dvh - 12.6rem);
   background: color-mix(in oklab, var(--color) 24%, var(--paper));
 }
 
@@ -47,3 +48,19 @@ b { font-size: 0.8em }
 .legend { display: grid; justify-content: center; color: var(--faint); font-size: 0.88rem; line-height: 1.35 }
 .legend .threat { color: #ff9a88 }
 .legend .refuge { color: #9fdcae }
+
+.tight { display: none }
+
+/* On a phone, everyone fits in one row above the easel. */
+@media (max-width: 44rem) {
+  .passengers { gap: 0.25rem }
+  h2 { position: absolute; clip-path: inset(50%) }
+  ul, .crowd-4 { flex-wrap: nowrap; gap: 0.2rem; padding: 0 }
+  .passenger, .crowd-4 .passenger { width: 4.2rem }
+  h3 { padding: 0; font-size: min(0.8rem, 3.3vw) }
+  .passenger p { padding: 0.1rem 0 }
+  .quirk { padding-inline: 0.15rem; font-size: min(0.8rem, 3.2vw); line-height: 1.2 }
+  .legend { font-size: 0.8rem; line-height: 1.2 }
+  .roomy { display: none }
+  .tight { display: inline }
+}

@@ -17,9 +17,12 @@ pub view Passengers(commission: Commission, people: People) {
           style.--blink-delay="{place * 830}ms"
         >
           <Bust aria-hidden="true" face={passenger.face} costume={people.costume(passenger.role)}/>
-          <h3>{people.label(passenger.role)}</h3>
+          <h3>
+            <span class="roomy">{people.label(passenger.role)}</span>
+            <span class="tight">{passenger.role.name}</span>
+          </h3>
           <p>
-            if passenger.role == :sitter { <span class="quirk">"your sitter"</span> }
+            if passenger.role == :sitter { <span class="quirk roomy">"your sitter"</span> }
             for quirk in quirks(commission, passenger) {
               <QuirkLine quirk={quirk} current={commission.portrait.current()}/>
             }
@@ -37,6 +40,7 @@ pub view Passengers(commission: Commission, people: People) {
 view QuirkLine(quirk: Quirk, current: Feature?) {
   <span class="quirk" class.current={current == quirk.feature}>
     if quirk.is_threat { <b class="threat">"▲ "</b> } else { <b class="refuge">"▽ "</b> }
-    {words.comparison(quirk.feature, quirk.is_large)}
+    <span class="roomy">"{words.comparison(quirk.feature, quirk.is_large)} "</span>
+    {quirk.feature.name}
   </span>
 }

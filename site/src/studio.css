@@ -35,3 +35,31 @@ figcaption { z-index: 1; min-width: 11rem; margin-top: -1.1rem; font-size: 1.15r
 @keyframes dab {
   to { transform: translate(-3px, -5px) rotate(42deg) }
 }
+
+/* This repeats the current line of the letter, where the letter itself is out of sight. */
+.request { display: none; text-align: center; line-height: 1.2 }
+.request i { display: block; color: var(--gold); font-size: 1.1rem }
+
+@media (max-width: 68rem) {
+  .studio {
+    grid-template: "easel passengers" "easel apprentice" "letter letter" / minmax(0, 1fr) minmax(23rem, 1fr);
+    align-content: start;
+    gap: 0.8rem 1.4rem;
+  }
+
+  .desk { display: contents }
+  .easel { grid-area: easel }
+  .studio :global(.passengers) { grid-area: passengers; justify-self: center; width: min(100%, 26rem) }
+  .studio :global(.apprentice) { grid-area: apprentice; align-self: start }
+  .studio :global(.letter) { grid-area: letter; justify-self: center; max-width: 24rem; margin: 0.8rem 0.4rem }
+  .request { display: block }
+  .canvas { width: clamp(11rem, (100dvh - 23rem) * 0.824, 26rem) }
+}
+
+@media (max-width: 44rem) {
+  .studio { grid-template: "passengers" "apprentice" "easel" "letter" / minmax(0, 1fr); gap: 0.45rem }
+  .canvas { width: clamp(8.5rem, (100dvh - 32rem) * 0.824, 18rem) }
+  figcaption { min-width: 9rem; margin-top: -0.7rem; font-size: 1rem }
+  .easel { gap: 0.3rem }
+  .controls { min-height: 0 }
+}

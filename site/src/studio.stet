@@ -7,6 +7,7 @@ import ./gauge { Gauge }
 import ./letter { Letter }
 import ./painting { Painting }
 import ./passengers { Passengers }
+import ./words
 
 pub view Studio() {
   <div class="studio">
@@ -18,6 +19,10 @@ pub view Studio() {
       <Canvas/>
       <div class="controls">
         if game.commission.portrait.current() is some(feature) {
+          <p class="request">
+            "{game.people.suitor_name()} asks for: "
+            <i>{words.wish(feature, game.commission.portrait.ideal.level(feature) > 0)}</i>
+          </p>
           <Gauge commission={game.commission} feature={feature}/>
           <BrushButton feature={feature}/>
         } else {

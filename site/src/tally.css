@@ -31,3 +31,12 @@ li {
 
 .doubts { font-variant-numeric: tabular-nums lining-nums; text-align: right }
 .rule { color: var(--faint); font-size: 0.88rem; text-align: center }
+
+@media (max-width: 44rem) {
+  li { grid-template-columns: 2rem 7.4rem minmax(0, 1fr) 3rem; gap: 0.35rem; font-size: 0.88rem }
+  .share { font-size: 0 }
+}
+
+@media (max-height: 46rem) {
+  .head { height: 2.3rem }
+}

@@ -6,7 +6,7 @@
   align-content: center;
   align-items: center;
   gap: 1.2rem 4.5rem;
-  padding-block: 0.5rem;
+  padding: 0.5rem;
 }
 
 figure { display: grid; justify-items: center }

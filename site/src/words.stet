@@ -4,18 +4,18 @@ import ./ship { Role }
 
 // How a feature compares with the sitter's.
 pub table comparison(feature: Feature, is_large: Bool) -> Str {
-  :brow  | true  => "higher brow"
-  :brow  | false => "lower brow"
-  :eyes  | true  => "bigger eyes"
-  :eyes  | false => "smaller eyes"
-  :nose  | true  => "longer nose"
-  :nose  | false => "shorter nose"
-  :ears  | true  => "bigger ears"
-  :ears  | false => "smaller ears"
-  :mouth | true  => "wider mouth"
-  :mouth | false => "smaller mouth"
-  :neck  | true  => "longer neck"
-  :neck  | false => "shorter neck"
+  :brow  | true  => "higher"
+  :brow  | false => "lower"
+  :eyes  | true  => "bigger"
+  :eyes  | false => "smaller"
+  :nose  | true  => "longer"
+  :nose  | false => "shorter"
+  :ears  | true  => "bigger"
+  :ears  | false => "smaller"
+  :mouth | true  => "wider"
+  :mouth | false => "smaller"
+  :neck  | true  => "longer"
+  :neck  | false => "shorter"
 }
 
 // What a suitor writes about each feature.
