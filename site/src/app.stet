@@ -58,7 +58,7 @@ view SoundSwitch() {
       sound.toggle()
 
       // After a click with the pointer, Space should still paint, and not switch the sound again.
-      if event.click_count > 0 and game.is_in_studio { Window.focus("brush") }
+      if event.click_count > 0 and game.can_paint { Window.focus("brush") }
     }
   >
     <Icon name={if sound.is_on.value { icons.volume_2 } else { icons.volume_x }}/>

@@ -32,6 +32,7 @@ test "a wide mouth on a long neck weds the cook, and the fee is lost" {
 test "the doubts are counted a feature at a time, and nothing gives the verdict away" {
   tab = begin()
   paint(tab, [10, 5, 0, 0, 0, 0])
+  wait(1s)
   tab.click("Send it to Brume")
   expect tab.texts(doubts) == ["0", "0", "0"] and tab.is_visible("40 crowns are at stake.")
   wait(3400ms)
@@ -68,6 +69,7 @@ test "a double press skips no wedding, and spends no feature" {
 test "holding Enter presses one button only" {
   tab = begin()
   paint(tab, [0, 0, 0, 0, 0, 0])
+  wait(1s)
   tab.key_down("enter")
   wait(1s)
   tab.key_repeat("enter")

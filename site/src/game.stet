@@ -12,6 +12,7 @@ pub var season = Season(invited_seed() else random_seed())
 pub live commission = @season.commission()
 pub live people = People.of(@season.seed, @season.index)
 pub live is_in_studio = @has_begun and @season.stage == :studio
+pub live can_paint = @is_in_studio and not @commission.portrait.is_finished()
 pub live best_purse = storage.slot("best purse", 0)
 
 // A link can name a season, as in "?season=12".
@@ -84,7 +85,7 @@ const hesitation = 200ms
 live pace = 50ms - 5ms * @season.index
 
 pub fn press(by: Grip) {
-  if @grip is not none or settle.running or @commission.portrait.is_finished() { return }
+  if @grip is not none or settle.running or not @can_paint { return }
   @grip = by
   flatter()
 }
@@ -112,6 +113,7 @@ pub fn end_stroke() {
   @grip = none
   @season.move_on()
   sound.lift()
+  if @commission.portrait.is_finished() { settle() }
 }
 
 // A release in another window is never reported, so leaving the page counts as one.

@@ -145,3 +145,16 @@ test "the apprentice judges each stroke, but only once it's too late" {
   paint(tab, [50])
   expect tab.texts(whisper) == ["I can’t look, Master."]
 }
+
+test "a tap on the last feature doesn't also press the button that takes its place" {
+  tab = open_blank_tab()
+  tab.add_touch_screen()
+  tab.visit("/?season=1")
+  go_on(tab)
+  for _ in 0..6 { tab.tap(brush) }
+  tab.tap("Send it to Brume")
+  wait(1s)
+  expect gains(tab) == ["+0", "+0", "+0", "+0", "+0", "+0"]
+  tab.tap("Send it to Brume")
+  expect tab.is_visible("Six weeks at sea…")
+}
