@@ -89,3 +89,23 @@ test "the quay shows the portrait, and the passenger who was greeted leaves the 
   expect tab.count(css(".spouse .ears[d^='M0 -11.38']")) == 2
   expect tab.count(css(".picture .eyes[rx='10.75']")) == 2
 }
+
+// With every other feature at the ideal, the cousin is 373 doubts behind, and each touch of the
+// neck takes 62 from that. So the Maestro makes 315 touches and then 6 more.
+test "the Maestro's portrait and fee are shown beside the player's" {
+  tab = begin()
+  deliver(tab, [0, 0, 0, 0, 0, 0])
+  expect tab.texts(css(".rival p"))
+    == ["Your rival, the Maestro, would have sent this, and earned 346 crowns."]
+  expect tab.count(css(".miniature .eyes[rx='3.5']")) == 2
+}
+
+test "a portrait one touch from the cousin is paid in full, and one more touch loses it all" {
+  for (neck, spouse, total) in [(6, "Prince Fenwick", "346"), (7, "the cousin", "0")] {
+    tab = begin()
+    deliver(tab, [59, 67, 68, 64, 57, neck])
+    expect tab.texts(headline) == ["Queen Hildegund marries {spouse}!"]
+    expect tab.texts(purse) == ["Purse: {total}"]
+    tab.close()
+  }
+}
