@@ -68,7 +68,7 @@ pub spec fn follows(earlier: Commission, later: Commission) -> Bool {
     and later.portrait.ideal == earlier.portrait.ideal
     and later.portrait.painted_count >= earlier.portrait.painted_count
     and every feature: Feature {
-      not earlier.portrait.is_painted(feature)
+      Int(feature) >= earlier.portrait.painted_count
         or later.portrait.face.level(feature) == earlier.portrait.face.level(feature)
     }
 }

@@ -30,7 +30,12 @@ pub fn Portrait.new(truth: Face, ideal: Face) -> Portrait {
 pub fn Portrait.current(self) -> Feature? { Feature.all.get(@painted_count) }
 
 pub fn Portrait.is_painted(self, feature: Feature) -> Bool { Int(feature) < @painted_count }
-pub fn Portrait.is_finished(self) -> Bool { @painted_count == feature_count }
+
+pub fn Portrait.is_finished(self) -> Bool {
+  claim result == every feature: Feature { Int(feature) < @painted_count }
+
+  @painted_count == feature_count
+}
 
 // The face without the stroke that is under way.
 pub fn Portrait.dry_face(self) -> Face {
@@ -41,6 +46,10 @@ pub fn Portrait.dry_face(self) -> Face {
 
 // Whether the brush would still change anything.
 pub fn Portrait.can_flatter(self) -> Bool {
+  claim result == any feature: Feature {
+    Int(feature) == @painted_count and @face.level(feature) != @ideal.level(feature)
+  }
+
   feature = @current() else return false
   @face.level(feature) != @ideal.level(feature)
 }
@@ -53,6 +62,7 @@ pub fn Portrait.flattery_of(self, feature: Feature) -> Int {
 pub fn Portrait.flattery(self) -> Int {
   claim result >= 0
   claim (result == 0) == (@face == @truth)
+  claim result == Feature.all.sum(it => (@face.level(it) - @truth.level(it)).abs())
 
   Feature.all.sum(feature => @flattery_of(feature))
 }

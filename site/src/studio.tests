@@ -158,3 +158,9 @@ test "a tap on the last feature doesn't also press the button that takes its pla
   tab.tap("Send it to Brume")
   expect tab.is_visible("Six weeks at sea…")
 }
+
+test "a seventh press of Space doesn't ship the portrait unseen" {
+  tab = begin()
+  for _ in 0..7 { tab.press("space") }
+  expect tab.is_visible("Send it to Brume")
+}
