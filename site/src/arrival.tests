@@ -49,6 +49,7 @@ test "the next commission pays more for a quicker brush, and adds to the purse" 
   deliver(tab, [10, 0, 0, 0, 0, 0])
   go_on(tab)
   expect tab.is_visible("Commission 2 of 5") and tab.count(css(".passenger")) == 4
+  expect tab.has_text(css(".terms"), "I pay 25 crowns, and 2 more for each touch")
   paint(tab, [0, 20], pace: 45ms)
   expect gains(tab) == ["+0", "+40", "+0"]
   deliver(tab, [0, 0, 0, 0])
@@ -87,6 +88,7 @@ test "the quay shows the portrait, and the passenger who was greeted leaves the 
 
   // The cook's ears are 65 and the sitter's 64, and the portrait's eyes are 50.
   expect tab.count(css(".spouse .ears[d^='M0 -11.38']")) == 2
+  expect tab.count(css(".greeted .ears[d^='M0 -11.38']")) == 2
   expect tab.count(css(".picture .eyes[rx='10.75']")) == 2
 }
 
@@ -108,4 +110,15 @@ test "a portrait one touch from the cousin is paid in full, and one more touch l
     expect tab.texts(purse) == ["Purse: {total}"]
     tab.close()
   }
+}
+
+test "the second voyage starts with no doubts counted" {
+  tab = begin()
+  paint(tab, [0, 0, 0, 0, 0, 0])
+  go_on(tab)
+  wait(10s)
+  go_on(tab)
+  paint(tab, [0, 0, 0, 0, 0, 0])
+  go_on(tab)
+  expect tab.texts(doubts) == ["0", "0", "0", "0"]
 }

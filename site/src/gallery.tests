@@ -25,6 +25,7 @@ test "the gallery shows each wedding and fee, and adds them up" {
   expect tab.texts(css(".outcome b"))
     == ["0 crowns", "45 crowns", "55 crowns", "65 crowns", "75 crowns"]
   expect tab.count(css(".blunder .work .eyes[rx='10.75']")) == 2
+  expect tab.count(css(".blunder .spouse .eyes[rx='13.215']")) == 2
   expect tab.is_visible("Painter of Inn Signs")
 
   var maestro_purse = 0

@@ -164,3 +164,20 @@ test "a seventh press of Space doesn't ship the portrait unseen" {
   for _ in 0..7 { tab.press("space") }
   expect tab.is_visible("Send it to Brume")
 }
+
+test "the current feature is marked on the passengers who differ in it" {
+  tab = begin()
+  expect tab.texts(css(".quirk.current")) == ["▽ higher brow"]
+  paint(tab, [0, 0, 0, 0])
+  expect tab.texts(css(".quirk.current")) == ["▽ smaller mouth", "▲ wider mouth"]
+}
+
+test "the cameo has the ideal's eyes, and a phone repeats the current wish by the easel" {
+  set_time_limit(120s)
+  tab = begin()
+  expect tab.count(css(".cameo .eyes[rx='3.5']")) == 2
+  tab.resize(390, 800)
+  expect tab.texts(css(".request i")) == ["A brow untroubled by thought"]
+  paint(tab, [0, 0])
+  expect tab.texts(css(".request i")) == ["A nose that arrives first"]
+}
