@@ -107,7 +107,7 @@ action flatter() {
   }
 }
 
-pub fn end_stroke() {
+fn end_stroke() {
   if @grip is none { return }
   flatter.stop()
   @grip = none

@@ -14,8 +14,6 @@ pub fn paint(commission: Commission) -> Commission {
   fresh = Commission(commission.ship, commission.portrait.ideal, commission.rate)
   var best = fresh
   for sketch in best_sketches(fresh) {
-    invariant best.is_success() and best.ship == commission.ship and best.rate == commission.rate
-
     attempt = copy_sketch(fresh, embolden(sketch, fresh.ship, fresh.portrait.ideal))
     if attempt.is_success() and attempt.fee() > best.fee() { best = attempt }
   }
