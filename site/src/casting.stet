@@ -1,6 +1,6 @@
 // Makes up a commission: a sitter, a suitor's taste, and passengers who make flattery a risk.
 import random { Rng }
-import ./commission { Commission, Rate }
+import ./commission { Commission, Rate, is_unbegun }
 import ./face { Face, Feature, Level, top_level }
 import ./ship { Passenger, Role, Ship }
 
@@ -9,6 +9,8 @@ const sitter_low = 32
 const sitter_high = 44
 
 pub fn cast(edit rng: Rng, roles: [Role], rate: Rate) -> Commission {
+  claim is_unbegun(result)
+
   ideal = peculiar_taste(edit rng)
   var sitter = Face.uniform(0)
   for feature in Feature.all {

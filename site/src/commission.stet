@@ -1,5 +1,5 @@
 // A commission is one portrait, the ship that will carry it, and the price that was agreed.
-import ./face { Face, Feature }
+import ./face { Face, Feature, feature_count }
 import ./portrait { Portrait }
 import ./ship { Passenger, Ship }
 
@@ -48,15 +48,14 @@ pub fn Commission.earnings(self) -> Int {
 }
 
 pub fn Commission.touch(edit self) {
-  claim follows(old self, self) and @portrait.painted_count == old @portrait.painted_count
+  claim is_touched_once(old self, self)
   claim @fee() == old @fee() + (if old @portrait.can_flatter() { @rate } else { 0 })
 
   @portrait.touch()
 }
 
 pub fn Commission.move_on(edit self) {
-  claim follows(old self, self) and @portrait.face == old @portrait.face
-  claim old @portrait.is_finished() or @portrait.painted_count == old @portrait.painted_count + 1
+  claim has_moved_on(old self, self)
 
   @portrait.move_on()
 }
@@ -71,4 +70,29 @@ pub spec fn follows(earlier: Commission, later: Commission) -> Bool {
       Int(feature) >= earlier.portrait.painted_count
         or later.portrait.face.level(feature) == earlier.portrait.face.level(feature)
     }
+}
+
+// The current feature has gone one step toward the suitor's taste, unless it was there already, and
+// nothing else has changed.
+pub spec fn is_touched_once(earlier: Commission, later: Commission) -> Bool {
+  follows(earlier, later)
+    and later.portrait.painted_count == earlier.portrait.painted_count
+    and every feature: Feature {
+      level = earlier.portrait.face.level(feature)
+      step = (earlier.portrait.ideal.level(feature) - level).clamp(-1, 1)
+      later.portrait.face.level(feature)
+        == level + (if Int(feature) == earlier.portrait.painted_count { step } else { 0 })
+    }
+}
+
+// One more feature is fixed, unless they all were already, and nothing else has changed.
+pub spec fn has_moved_on(earlier: Commission, later: Commission) -> Bool {
+  follows(earlier, later)
+    and later.portrait.face == earlier.portrait.face
+    and later.portrait.painted_count == min(earlier.portrait.painted_count + 1, feature_count)
+}
+
+// The portrait is a true likeness, and every feature is still to be painted.
+pub spec fn is_unbegun(commission: Commission) -> Bool {
+  commission.portrait.face == commission.ship.sitter() and commission.portrait.painted_count == 0
 }

@@ -16,6 +16,8 @@ pub fn Face.uniform(level: Level) -> Face {
 }
 
 pub fn Face.level(self, feature: Feature) -> Level {
+  claim result == [@brow, @eyes, @nose, @ears, @mouth, @neck][Int(feature)]
+
   match feature {
     :brow => @brow
     :eyes => @eyes

@@ -27,7 +27,11 @@ pub fn Portrait.new(truth: Face, ideal: Face) -> Portrait {
 }
 
 // The feature that is under the brush, or none once they are all painted.
-pub fn Portrait.current(self) -> Feature? { Feature.all.get(@painted_count) }
+pub fn Portrait.current(self) -> Feature? {
+  claim every feature: Feature { (result == feature) == (Int(feature) == @painted_count) }
+
+  Feature.all.get(@painted_count)
+}
 
 pub fn Portrait.is_painted(self, feature: Feature) -> Bool { Int(feature) < @painted_count }
 

@@ -1,7 +1,7 @@
 // A season is a game: five commissions, each painted, shipped and judged in turn.
 import random
 import ./casting
-import ./commission { Commission, Rate, follows }
+import ./commission { Commission, Rate, follows, has_moved_on, is_touched_once, is_unbegun }
 import ./ship { Role }
 
 pub const commission_count = 5
@@ -21,6 +21,23 @@ pub type Season {
   // Only a finished portrait leaves the studio.
   claim @stage == :studio or @commissions[@index].portrait.is_finished()
   claim every earlier in 0..@index { @commissions[earlier].portrait.is_finished() }
+  // A commission that hasn't been reached is still a true likeness.
+  claim every later in @index + 1..commission_count { is_unbegun(@commissions[later]) }
+  // No method, even one that's added later, repaints a feature or changes a ship or its terms.
+  claim every method { @seed == old @seed and keeps_the_past(old self, self) }
+  claim every method { changes_only_the_easel(old self, self) }
+
+spec fn keeps_the_past(earlier: Season, later: Season) -> Bool {
+  every i in 0..commission_count { follows(earlier.commissions[i], later.commissions[i]) }
+}
+
+// Only the current commission can change, and only while it's in the studio.
+spec fn changes_only_the_easel(earlier: Season, later: Season) -> Bool {
+  every i in 0..commission_count {
+    (i == earlier.index and earlier.stage == :studio)
+      or later.commissions[i] == earlier.commissions[i]
+  }
+}
 
 // The ships get more crowded as the pay gets better.
 table others_aboard(number: Rate) -> List<Role> {
@@ -32,6 +49,9 @@ table others_aboard(number: Rate) -> List<Role> {
 }
 
 pub fn Season.new(seed: Seed) -> Season {
+  claim result.seed == seed and result.index == 0 and result.stage == :studio
+  claim every commission in result.commissions { is_unbegun(commission) }
+
   var rng = random.new(seed)
   var commissions = List<Commission>()
   for number in 1..=commission_count {
@@ -50,26 +70,26 @@ pub fn Season.purse(self) -> Int {
   @commissions[..judged_count].sum(commission => commission.earnings())
 }
 
-// The three methods below are the only ways to change a season, and each of them keeps this.
-spec fn keeps_the_past(earlier: Season, later: Season) -> Bool {
-  every i in 0..commission_count { follows(earlier.commissions[i], later.commissions[i]) }
-}
-
 pub fn Season.touch(edit self) {
-  claim keeps_the_past(old self, self)
+  claim @index == old @index and @stage == old @stage
+  claim is_touched_once(old @commission(), @commission())
+  claim @commission().fee()
+    == old @commission().fee()
+      + (if old @commission().portrait.can_flatter() { @commission().rate } else { 0 })
 
   @commissions[@index].touch()
 }
 
 pub fn Season.move_on(edit self) {
-  claim keeps_the_past(old self, self)
+  claim @index == old @index and @stage == old @stage
+  claim has_moved_on(old @commission(), @commission())
 
   @commissions[@index].move_on()
 }
 
 // Goes on to the next stage, but only from the one that is named, so asking twice does no harm.
 pub fn Season.leave(edit self, stage: Stage) {
-  claim keeps_the_past(old self, self) and @commissions == old @commissions
+  claim @commissions == old @commissions
   claim stage == old @stage or identical(self, old self)
 
   if stage != @stage { return }
