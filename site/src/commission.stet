@@ -34,7 +34,11 @@ pub fn Commission.greeted(self) -> Passenger {
   @ship.greeted(@portrait.face)
 }
 
-pub fn Commission.is_success(self) -> Bool { @greeted().role == :sitter }
+pub fn Commission.is_success(self) -> Bool {
+  claim result == @ship.recognizes_sitter(@portrait.face)
+
+  @greeted().role == :sitter
+}
 
 // Nobody pays for a wedding to the wrong person.
 pub fn Commission.earnings(self) -> Int {

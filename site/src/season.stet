@@ -21,11 +21,15 @@ pub type Season {
   // Only a finished portrait leaves the studio.
   claim @stage == :studio or @commissions[@index].portrait.is_finished()
   claim every earlier in 0..@index { @commissions[earlier].portrait.is_finished() }
+  claim @stage != :gallery or @index == commission_count - 1
   // A commission that hasn't been reached is still a true likeness.
   claim every later in @index + 1..commission_count { is_unbegun(@commissions[later]) }
   // No method, even one that's added later, repaints a feature or changes a ship or its terms.
   claim every method { @seed == old @seed and keeps_the_past(old self, self) }
   claim every method { changes_only_the_easel(old self, self) }
+  // None goes back a stage or skips one, and none takes money from the purse.
+  claim every method { 0 <= stages_passed(self) - stages_passed(old self) <= 1 }
+  claim every method { @purse() >= old @purse() }
 
 spec fn keeps_the_past(earlier: Season, later: Season) -> Bool {
   every i in 0..commission_count { follows(earlier.commissions[i], later.commissions[i]) }
@@ -39,6 +43,23 @@ spec fn changes_only_the_easel(earlier: Season, later: Season) -> Bool {
   }
 }
 
+// Each commission has a studio, a voyage and a wedding, in that order, and the gallery comes last.
+spec fn stages_passed(season: Season) -> Int {
+  3 * season.index + match season.stage {
+    :studio => 0
+    :voyage => 1
+    :wedding => 2
+    :gallery => 3
+  }
+}
+
+// What a commission has brought in, which is nothing before its wedding.
+spec fn paid_for(season: Season, i: Int) -> Int {
+  require 0 <= i < commission_count
+
+  if stages_passed(season) >= 3 * i + 2 { season.commissions[i].earnings() } else { 0 }
+}
+
 // The ships get more crowded as the pay gets better.
 table others_aboard(number: Rate) -> List<Role> {
   1    => [:cousin, :cook]
@@ -50,6 +71,7 @@ table others_aboard(number: Rate) -> List<Role> {
 
 pub fn Season.new(seed: Seed) -> Season {
   claim result.seed == seed and result.index == 0 and result.stage == :studio
+  claim result.purse() == 0
   claim every commission in result.commissions { is_unbegun(commission) }
 
   var rng = random.new(seed)
@@ -66,12 +88,16 @@ pub fn Season.is_last(self) -> Bool { @index == commission_count - 1 }
 
 // A fee reaches the purse at the wedding, so the purse doesn't give the verdict away.
 pub fn Season.purse(self) -> Int {
+  claim result == range_list(0, commission_count).sum(i => paid_for(self, i))
+  claim result >= 0
+  claim never panics
+
   judged_count = if @stage is :studio | :voyage { @index } else { @index + 1 }
   @commissions[..judged_count].sum(commission => commission.earnings())
 }
 
 pub fn Season.touch(edit self) {
-  claim @index == old @index and @stage == old @stage
+  claim @index == old @index and @stage == old @stage and @purse() == old @purse()
   claim is_touched_once(old @commission(), @commission())
   claim @commission().fee()
     == old @commission().fee()
@@ -81,7 +107,7 @@ pub fn Season.touch(edit self) {
 }
 
 pub fn Season.move_on(edit self) {
-  claim @index == old @index and @stage == old @stage
+  claim @index == old @index and @stage == old @stage and @purse() == old @purse()
   claim has_moved_on(old @commission(), @commission())
 
   @commissions[@index].move_on()
@@ -89,8 +115,18 @@ pub fn Season.move_on(edit self) {
 
 // Goes on to the next stage, but only from the one that is named, so asking twice does no harm.
 pub fn Season.leave(edit self, stage: Stage) {
+  spec may_leave =
+    stage == old @stage and stage != :gallery and old @commission().portrait.is_finished()
   claim @commissions == old @commissions
-  claim stage == old @stage or identical(self, old self)
+  claim if may_leave {
+    stages_passed(self) == stages_passed(old self) + 1
+  } else {
+    identical(self, old self)
+  }
+
+  // Each fee is paid once, as the ship comes in.
+  claim @purse()
+    == old @purse() + (if may_leave and stage == :voyage { @commission().earnings() } else { 0 })
 
   if stage != @stage { return }
   match stage {
