@@ -1,4 +1,4 @@
-import test_tabs { BrowserTab, css }
+import test_tabs { BrowserTab, css, wait }
 import ./playing { begin, deliver, go_on }
 import ./season { Season }
 
@@ -43,6 +43,23 @@ test "the best purse outlasts a reload and a worse season" {
   play_season(second, [0, 0, 0, 0, 0, 0])
   figures = second.texts(css("dd"))
   expect figures[0] == "265" and figures[2] == "275"
+}
+
+test "a friend who follows the link to a new season gets the same ship" {
+  tab = begin()
+  play_season(tab, [0, 0, 0, 0, 0, 0])
+  tab.click("Paint a new season")
+  wait(1s)
+  ship = tab.texts(css(".passenger"))
+  wishes = tab.texts(css(".wish"))
+  play_season(tab, [0, 0, 0, 0, 0, 0])
+  tab.click("Challenge a friend")
+  (_, number) = (tab.copied() else "").cut('=')
+  seed = number?.to_int() else 0
+  expect seed > 1
+
+  friend = begin(seed: seed, browser: "friend")
+  expect friend.texts(css(".passenger")) == ship and friend.texts(css(".wish")) == wishes
 }
 
 test "a challenge links to this season, and a new season starts afresh" {

@@ -5,15 +5,17 @@
 //     the cousin        57    66    36    33     19    70
 //     the cook          83    67    33    65     82    73
 //     the ideal          0     0   100     0    100   100
+//
+// links.tests has the other four.
 import test_tabs { BrowserTab, css, open_blank_tab, wait }
 
 pub const brush = css("#brush")
 
 // The sound is off, since it would move every test to Chromium, which is slower.
-pub fn begin() -> BrowserTab {
-  tab = open_blank_tab()
+pub fn begin(seed: Int = 1, browser: Str = "tab") -> BrowserTab {
+  tab = open_blank_tab(browser: browser)
   tab.store(:local, "sound", "false")
-  tab.visit("/?season=1")
+  tab.visit("/?season={seed}")
   go_on(tab)
   tab
 }
