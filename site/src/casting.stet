@@ -14,7 +14,7 @@ pub fn cast(edit rng: Rng, roles: [Role], rate: Rate) -> Commission {
   ideal = peculiar_taste(edit rng)
   var sitter = Face.uniform(0)
   for feature in Feature.all {
-    sitter.set(feature, toward(ideal, feature, rng.between(sitter_low, sitter_high)))
+    sitter.set(feature, toward(ideal, feature, between(edit rng, sitter_low, sitter_high)))
   }
 
   // There would be nothing to dare if the brush could be held to the end every time.
@@ -27,7 +27,7 @@ pub fn cast(edit rng: Rng, roles: [Role], rate: Rate) -> Commission {
 // A suitor wants every feature at one extreme or the other, and most of them large.
 fn peculiar_taste(edit rng: Rng) -> Face {
   var ideal = Face.uniform(top_level)
-  for feature in rng.sample(Feature.all, rng.between(1, 3)) { ideal.set(feature, 0) }
+  for feature in rng.sample(Feature.all, between(edit rng, 1, 3)) { ideal.set(feature, 0) }
   ideal
 }
 
@@ -45,11 +45,11 @@ fn fill_ship(edit rng: Rng, sitter: Face, ideal: Face, roles: [Role]) -> Ship {
     var face = sitter
     for feature in Feature.all {
       shift = if feature == flaw {
-        rng.between(-28, -20)
+        between(edit rng, -28, -20)
       } else if others.has(feature) {
-        rng.between(-4, 4)
+        between(edit rng, -4, 4)
       } else {
-        rng.between(30, 52)
+        between(edit rng, 30, 52)
       }
 
       face.set(feature, toward(ideal, feature, appeal(sitter, ideal, feature) + shift))
@@ -79,3 +79,7 @@ pub fn appeal(face: Face, ideal: Face, feature: Feature) -> Level {
 fn toward(ideal: Face, feature: Feature, wanted: Level) -> Level {
   if ideal.level(feature) == 0 { top_level - wanted } else { wanted }
 }
+
+// Shared links rely on the deal never changing. Stet promises that of `below` and `sample` from one
+// release to the next, but not of its own `between`.
+fn between(edit rng: Rng, low: Int, high: Int) -> Int { low + rng.below(high - low + 1) }
