@@ -8,8 +8,36 @@ import ./ship { Passenger, Role, Ship }
 const sitter_low = 32
 const sitter_high = 44
 
+// Somebody sails with the sitter, and no role is given twice.
+spec fn can_sail_together(roles: [Role]) -> Bool {
+  1 <= roles.size <= 6 and every later in 0..roles.size {
+    roles[later] != :sitter and every earlier in 0..later { roles[earlier] != roles[later] }
+  }
+}
+
+// These follow the sitter aboard, and nobody is left ashore.
+pub spec fn has_roles(ship: Ship, roles: [Role]) -> Bool {
+  ship.passengers.size == roles.size + 1
+    and every i, role in roles { ship.passengers[i + 1].role == role }
+}
+
+pub spec fn is_extreme(ideal: Face) -> Bool {
+  every feature: Feature {
+    ideal.level(feature) == 0 or ideal.level(feature) == top_level
+  }
+}
+
+spec fn is_ordinary(sitter: Face, ideal: Face) -> Bool {
+  every feature: Feature { sitter_low <= appeal(sitter, ideal, feature) <= sitter_high }
+}
+
 pub fn cast(edit rng: Rng, roles: [Role], rate: Rate) -> Commission {
-  claim is_unbegun(result)
+  proved require can_sail_together(roles)
+  claim is_unbegun(result) and result.rate == rate
+  claim has_roles(result.ship, roles)
+  claim is_extreme(result.portrait.ideal)
+  claim not result.ship.recognizes_sitter(result.portrait.ideal)
+  claim never panics
 
   ideal = peculiar_taste(edit rng)
   var sitter = Face.uniform(0)
@@ -26,6 +54,8 @@ pub fn cast(edit rng: Rng, roles: [Role], rate: Rate) -> Commission {
 
 // A suitor wants every feature at one extreme or the other, and most of them large.
 fn peculiar_taste(edit rng: Rng) -> Face {
+  claim is_extreme(result)
+
   var ideal = Face.uniform(top_level)
   for feature in rng.sample(Feature.all, between(edit rng, 1, 3)) { ideal.set(feature, 0) }
   ideal
@@ -34,11 +64,16 @@ fn peculiar_taste(edit rng: Rng) -> Face {
 // Each passenger has two features that the suitor would adore, and one that is the opposite. No two
 // passengers are adorable in the same pair of ways.
 fn fill_ship(edit rng: Rng, sitter: Face, ideal: Face, roles: [Role]) -> Ship {
-  require 1 <= roles.size
+  proved require can_sail_together(roles)
+  proved require is_extreme(ideal) and is_ordinary(sitter, ideal)
+  claim never panics
+  claim result.sitter() == sitter and has_roles(result, roles)
 
   var ship = Ship(sitter)
   pairs = rng.sample(feature_pairs(), roles.size)
   for i, role in roles {
+    invariant ship.sitter() == sitter and has_roles(ship, roles[..i])
+
     (first, second) = pairs[i]
     others = Feature.all.filter(feature => feature != first and feature != second)
     flaw = others[rng.below(others.size)]
@@ -62,6 +97,8 @@ fn fill_ship(edit rng: Rng, sitter: Face, ideal: Face, roles: [Role]) -> Ship {
 }
 
 fn feature_pairs() -> List<(Feature, Feature)> {
+  claim result.size == 15
+
   var pairs = List<(Feature, Feature)>()
   for i, first in Feature.all {
     for second in Feature.all[i + 1..] { pairs.push((first, second)) }

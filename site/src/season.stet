@@ -24,6 +24,10 @@ pub type Season {
   claim @stage != :gallery or @index == commission_count - 1
   // A commission that hasn't been reached is still a true likeness.
   claim every later in @index + 1..commission_count { is_unbegun(@commissions[later]) }
+  // Flattering everything to the limit always weds the wrong person.
+  claim every commission in @commissions {
+    not commission.ship.recognizes_sitter(commission.portrait.ideal)
+  }
   // No method, even one that's added later, repaints a feature or changes a ship or its terms.
   claim every method { @seed == old @seed and keeps_the_past(old self, self) }
   claim every method { changes_only_the_easel(old self, self) }
@@ -72,6 +76,11 @@ table others_aboard(number: Rate) -> List<Role> {
 pub fn Season.new(seed: Seed) -> Season {
   claim result.seed == seed and result.index == 0 and result.stage == :studio
   claim result.purse() == 0
+  claim every i, commission in result.commissions {
+    commission.rate == i + 1 and casting.has_roles(commission.ship, others_aboard(commission.rate))
+  }
+
+  claim never panics
   claim every commission in result.commissions { is_unbegun(commission) }
 
   var rng = random.new(seed)

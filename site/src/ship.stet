@@ -11,7 +11,11 @@ pub type Ship { pub readonly passengers: List<Passenger> }
   claim @passengers.size >= 1 and @passengers[sitter_place].role == :sitter
   // The sitter has no double aboard, so a true likeness never depends on a tie.
   claim every place in 1..@passengers.size {
-    @passengers[place].role != :sitter and @passengers[place].face != @passengers[sitter_place].face
+    @passengers[place].face != @passengers[sitter_place].face
+  }
+  // The page tells passengers apart by role, so no two share one.
+  claim every later in 0..@passengers.size {
+    every earlier in 0..later { @passengers[earlier].role != @passengers[later].role }
   }
 
 pub fn Ship.new(sitter: Face) -> Ship {
@@ -22,16 +26,18 @@ pub fn Ship.new(sitter: Face) -> Ship {
 
 pub fn Ship.sitter(self) -> Face { @passengers[sitter_place].face }
 
-// Returns false for a second sitter or the sitter's double, who are left ashore.
+// Returns false for the sitter's double, or someone whose role is taken, who are left ashore.
 pub fn Ship.board(edit self, passenger: Passenger) -> Bool {
-  claim result == (passenger.role != :sitter and passenger.face != old @sitter())
+  spec is_role_free = every other in old @passengers { other.role != passenger.role }
+  claim result == (is_role_free and passenger.face != old @sitter())
   claim if result {
     @passengers == old @passengers + [passenger]
   } else {
     identical(self, old self)
   }
 
-  if passenger.role == :sitter or passenger.face == @sitter() { return false }
+  if passenger.face == @sitter() { return false }
+  if @passengers.any(other => other.role == passenger.role) { return false }
   @passengers.push(passenger)
   true
 }
@@ -56,7 +62,14 @@ pub fn Ship.closest(self, picture: Face) -> Int {
   best
 }
 
-pub fn Ship.greeted(self, picture: Face) -> Passenger { @passengers[@closest(picture)] }
+pub fn Ship.greeted(self, picture: Face) -> Passenger {
+  // Looking for the greeted role finds the closest passenger, and nobody else.
+  claim every place, other in @passengers {
+    (other.role == result.role) == (place == @closest(picture))
+  }
+
+  @passengers[@closest(picture)]
+}
 
 pub fn Ship.recognizes_sitter(self, picture: Face) -> Bool {
   // The sitter is never passed over for someone who looks no more like the picture.

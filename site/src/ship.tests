@@ -29,6 +29,12 @@ test "the sitter's double is left ashore" {
   expect ship_with([Passenger { role: :cousin, face: plain }]).passengers.size == 1
 }
 
+test "a second cook or a second sitter is left ashore" {
+  face = Face.uniform(10)
+  ship = ship_with([cook, Passenger { role: :cook, face }, Passenger { role: :sitter, face }])
+  expect ship.passengers == [Passenger { role: :sitter, face: plain }, cook]
+}
+
 test "a true likeness finds the sitter, whoever else comes" (others: List<Passenger>) {
   expect ship_with(others).greeted(plain).role == :sitter
 }
