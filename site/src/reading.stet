@@ -1,7 +1,7 @@
 // What can be read from the faces aboard, to help the painter judge the risk.
-import ./casting { appeal }
-import ./commission { Commission }
-import ./face { Face, Feature, Level, doubts }
+import ./casting { appeal, is_extreme }
+import ./commission { Commission, is_touched_once }
+import ./face { Face, Feature, Level, doubts, top_level }
 import ./ship { Passenger, Role, Ship }
 
 // A smaller difference from the sitter than this is hard to see.
@@ -13,9 +13,21 @@ pub data Quirk { key feature: Feature, is_large: Bool, is_threat: Bool }
 
 // The threats come first.
 pub fn quirks(commission: Commission, passenger: Passenger) -> List<Quirk> {
+  claim every quirk in result { is_accurate(quirk, commission, passenger.face) }
+  claim every feature: Feature {
+    gap = passenger.face.level(feature) - commission.ship.sitter().level(feature)
+    (gap.abs() >= 10) == result.any(quirk => quirk.feature == feature)
+  }
+
   (truth, ideal) = (commission.portrait.truth, commission.portrait.ideal)
   var found = List<Quirk>()
-  for feature in Feature.all {
+  for done, feature in Feature.all {
+    invariant every quirk in found { is_accurate(quirk, commission, passenger.face) }
+    invariant every other: Feature {
+      (Int(other) < done and (passenger.face.level(other) - truth.level(other)).abs() >= noticeable)
+        == found.any(quirk => quirk.feature == other)
+    }
+
     gap = passenger.face.level(feature) - truth.level(feature)
     if gap.abs() < noticeable { continue }
     is_threat = appeal(passenger.face, ideal, feature) > appeal(truth, ideal, feature)
@@ -23,6 +35,35 @@ pub fn quirks(commission: Commission, passenger: Passenger) -> List<Quirk> {
   }
 
   found.sorted_by(quirk => not quirk.is_threat)
+}
+
+// A quirk says which way the face differs, and is a threat if the brush goes that way too.
+spec fn is_accurate(quirk: Quirk, commission: Commission, face: Face) -> Bool {
+  gap = face.level(quirk.feature) - commission.ship.sitter().level(quirk.feature)
+  wanted = commission.portrait.ideal.level(quirk.feature)
+  gap != 0
+    and quirk.is_large == (gap > 0)
+    and (wanted != 0 or quirk.is_threat == (gap < 0))
+    and (wanted != top_level or quirk.is_threat == (gap > 0))
+}
+
+// How many fewer doubts the suitor has about the sitter than about this face.
+spec fn lead_over(face: Face, commission: Commission) -> Int {
+  picture = commission.portrait.face
+  doubts(picture, face) - doubts(picture, commission.ship.sitter())
+}
+
+// A mark never misleads. Each touch of a threat cuts the sitter's lead over that passenger, and
+// each touch of any other quirk adds to it.
+pub proof fn marks_are_true(earlier: Commission, later: Commission, face: Face, quirk: Quirk) {
+  require is_extreme(earlier.portrait.ideal) and is_accurate(quirk, earlier, face)
+  require earlier.portrait.current() == quirk.feature
+  require earlier.portrait.can_flatter() and is_touched_once(earlier, later)
+  claim if quirk.is_threat {
+    lead_over(face, later) < lead_over(face, earlier)
+  } else {
+    lead_over(face, later) > lead_over(face, earlier)
+  }
 }
 
 // Where a passenger stands on a feature's scale. Pins that would overlap are in different rows.

@@ -28,6 +28,8 @@ pub type Season {
   claim every commission in @commissions {
     not commission.ship.recognizes_sitter(commission.portrait.ideal)
   }
+  // The marks on the passengers rely on this.
+  claim every commission in @commissions { casting.is_extreme(commission.portrait.ideal) }
   // No method, even one that's added later, repaints a feature or changes a ship or its terms.
   claim every method { @seed == old @seed and keeps_the_past(old self, self) }
   claim every method { changes_only_the_easel(old self, self) }
