@@ -1,4 +1,6 @@
 import test_tabs { css, wait }
+import ./face { Face }
+import ./measuring { drawn_face }
 import ./playing { begin, deliver, gains, go_on, paint }
 
 with test_tabs
@@ -121,4 +123,27 @@ test "the second voyage starts with no doubts counted" {
   paint(tab, [0, 0, 0, 0, 0, 0])
   go_on(tab)
   expect tab.texts(doubts) == ["0", "0", "0", "0"]
+}
+
+// The portrait is 43, 40, 11, 34, 36 and 42. The goat's ears are all that is far from it.
+test "on the fullest ship everyone has their own pin and doubts, and only the goat is wed" {
+  set_time_limit(120s)
+  tab = begin()
+  for _ in 0..4 {
+    deliver(tab, [0, 0, 0, 0, 0, 0])
+    go_on(tab)
+  }
+
+  expect tab.texts(css(".pin")) == ["sitter", "cousin", "jester"]
+  deliver(tab, [0, 0, 47, 0, 31, 0], pace: 30ms)
+  expect tab.texts(headline) == ["Margravine Grizelda marries the goat!"]
+  expect tab.texts(css(".tally .name"))
+    == ["Count Casimir", "The cousin", "The cook", "The captain", "The jester", "The goat ♥"]
+  expect tab.texts(doubts) == ["3,170", "9,009", "3,662", "5,570", "9,459", "408"]
+  expect tab.is_visible("You lose your fee of 415 crowns.") and tab.texts(purse) == ["Purse: 100"]
+
+  goat = Face { brow: 41, eyes: 38, nose: 11, ears: 14, mouth: 36, neck: 42 }
+  expect drawn_face(tab, ".spouse") == goat and drawn_face(tab, ".greeted") == goat
+  expect drawn_face(tab, ".picture") == Face { ..goat, brow: 43, eyes: 40, ears: 34 }
+  expect tab.count(css(".aboard")) == 5
 }

@@ -1,4 +1,5 @@
 import test_tabs { css }
+import ./measuring { first_of, numbers_in }
 import ./playing { begin }
 
 // The cook of season 1 has a brow of 83, eyes of 67, a nose of 33, ears of 65, a mouth of 82 and a
@@ -16,22 +17,4 @@ test "each feature is drawn at its own level" with test_tabs {
     drawn = tab.attribute(css(".passenger:nth-child(3) {first_of(part)}"), attribute) else ""
     expect (numbers_in(drawn)[position] - expected).abs() < 0.001
   }
-}
-
-fn first_of(part: Str) -> Text {
-  match part {
-    ".eyes" => "g[transform='translate(-14 0)'] .eyes"
-    ".ears" => "g[transform^='scale(1 1)'] .ears"
-    else => part
-  }
-}
-
-fn numbers_in(path: Str) -> List<F64> {
-  var spaced = ""
-  for byte in path.bytes {
-    if byte == '-' { spaced.add(" ") }
-    spaced.add(if byte.is_digit() or byte is '-' | '.' { "{Char(byte)}" } else { " " })
-  }
-
-  spaced.words().list().filter_map(word => word.to_float())
 }

@@ -1,0 +1,98 @@
+import test_tabs { BrowserTab, css }
+import ./measuring { drawn_face }
+import ./playing { begin, deliver, go_on }
+import ./season { Season, Seed }
+
+with test_tabs
+
+// Worked out by hand from the faces of season 1, which are in links.tests.
+const cards: List<List<Text>> = [
+  [
+    "Prince Fenwick: your sitter",
+    "The cousin: ▲ smaller ears, ▲ longer neck, ▽ smaller mouth",
+    "The cook: ▲ wider mouth, ▲ longer neck, ▽ higher brow",
+  ],
+  [
+    "Infanta Isaura: your sitter",
+    "The cousin: ▲ higher brow, ▲ smaller mouth, ▽ shorter nose",
+    "The cook: ▲ higher brow, ▲ shorter neck, ▽ shorter nose",
+    "The captain: ▲ bigger ears, ▲ smaller mouth, ▽ longer neck",
+  ],
+  [
+    "Lord Barnaby: your sitter",
+    "The cousin: ▲ smaller ears, ▲ longer neck, ▽ smaller eyes",
+    "The cook: ▲ lower brow, ▲ smaller mouth, ▽ shorter nose",
+    "The chaplain: ▲ longer nose, ▲ smaller mouth, ▽ smaller eyes",
+    "The jester: ▲ bigger eyes, ▲ smaller mouth, ▽ shorter neck",
+  ],
+  [
+    "Duchess Zenobia: your sitter",
+    "The cousin: ▲ higher brow, ▲ wider mouth, ▽ smaller ears",
+    "The cook: ▲ higher brow, ▲ bigger ears, ▽ bigger eyes",
+    "The captain: ▲ longer nose, ▲ longer neck, ▽ smaller ears",
+    "The chaplain: ▲ higher brow, ▲ longer nose, ▽ smaller mouth",
+    "The jester: ▲ higher brow, ▲ smaller eyes, ▽ shorter neck",
+  ],
+  [
+    "Count Casimir: your sitter",
+    "The cousin: ▲ higher brow, ▲ bigger ears, ▽ smaller eyes",
+    "The cook: ▲ shorter nose, ▲ bigger ears, ▽ shorter neck",
+    "The captain: ▲ shorter nose, ▲ longer neck, ▽ wider mouth",
+    "The jester: ▲ higher brow, ▲ longer neck, ▽ longer nose",
+    "The goat: ▲ shorter nose, ▲ smaller mouth, ▽ smaller ears",
+  ],
+]
+
+fn card(place: Int) -> Text { ".passenger:nth-child({place + 1})" }
+
+fn shown_cards(tab: BrowserTab) -> List<Text> {
+  List.filled_by(tab.count(css(".passenger")), place => {
+    name = tab.texts(css("{card(place)} h3")).join("")
+    marks = tab.texts(css("{card(place)} .quirk")).join(", ")
+    "{name}: {marks}"
+  })
+}
+
+// What is left of a card on a phone, such as "cook: ▲ mouth, ▲ neck, ▽ brow".
+fn shortened(full: Str) -> Text {
+  if full.ends_with("your sitter") { return "sitter: " }
+  kept = full.words().list().filter(word => word != "The" and not word.ends_with("er"))
+  kept.join(" ")
+}
+
+test "every ship's passengers are named and marked before the first stroke" {
+  set_time_limit(120s)
+  tab = begin()
+  for ship in cards {
+    expect shown_cards(tab) == ship
+    deliver(tab, [0, 0, 0, 0, 0, 0])
+    go_on(tab)
+  }
+}
+
+test "a phone has the same names and marks, in fewer words" {
+  set_time_limit(120s)
+  tab = begin()
+  tab.resize(360, 720)
+  for ship in cards {
+    expect shown_cards(tab) == ship.map(shortened)
+    deliver(tab, [0, 0, 0, 0, 0, 0])
+    go_on(tab)
+  }
+}
+
+// The page deals in JavaScript and the test doesn't, so this also shows that the two agree.
+test "everyone who sails is drawn with their own face, in other seasons too" {
+  set_time_limit(120s)
+  seed: Seed = each(1, 2, 31_415, 999_999)
+  tab = begin(seed: seed)
+  for commission in Season(seed).commissions {
+    aboard = commission.ship.passengers
+    expect tab.texts(css(".passenger h3"))[1..] == aboard[1..].map(other => "The {other.role.name}")
+    for place, passenger in aboard { expect drawn_face(tab, card(place)) == passenger.face }
+    expect drawn_face(tab, ".canvas") == aboard[0].face
+    expect drawn_face(tab, ".cameo") == commission.portrait.ideal
+    deliver(tab, [0, 0, 0, 0, 0, 0])
+    go_on(tab)
+  }
+}
