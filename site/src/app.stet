@@ -5,12 +5,16 @@ import site
 import ./arrival { Arrival }
 import ./gallery { Gallery }
 import ./game
-import ./season { commission_count }
+import ./season { Season, commission_count }
 import ./sound
 import ./studio { Studio, hold_key }
 import ./welcome { Welcome }
 
 const config = site.Config { base: "./" }
+
+// No handler, even one that's added later, paints or moves on except as part of a stroke.
+claim never uses Season.touch except [game.flatter]
+claim never uses Season.move_on except [game.end_stroke]
 
 view Page() {
   <main class="dark" on.keydown={hear_key(event)} on.keyup={game.release(:key(event.key))}>

@@ -78,6 +78,10 @@ pub type Grip = pointer(id: Int) | key(name: Text)
 
 pub var grip: Grip? = none
 
+// The brush moves only while it's held, and is held only while there's a feature to paint.
+tested claim not flatter.running or @grip is not none
+tested claim @grip is none or @can_paint
+
 // A press that is shorter than this leaves the feature as it is.
 const hesitation = 200ms
 

@@ -1,0 +1,117 @@
+import test_tabs { BrowserTab, open_blank_tab, wait }
+import ./playing as play { brush, gains, time_for }
+
+with test_tabs
+
+type Hand = space | enter | mouse
+
+// A hand that is up goes down, and one that is down comes up.
+type Step = toggle(Hand) | blink | linger | dwell | look_away
+type Steps = List<Step> where it.size <= 24
+
+// The README's account of holding and letting go, for the first commission of season 1.
+type Model {
+  down: Set<Hand> = Set(),
+  holder: Hand? = none,
+  held_ms: Int = 0,
+  fixed: List<Int> = [],
+}
+
+// How far each of Prince Fenwick's features is from the ideal.
+const room = [59, 67, 68, 64, 57, 61]
+
+fn Model.touches(self) -> Int {
+  if @holder is none or @held_ms < 200 { return 0 }
+  min(1 + (@held_ms - 200) / 50, room[@fixed.size])
+}
+
+fn Model.let_go(edit self) {
+  if @holder is none { return }
+  @fixed.push(@touches())
+  @holder = none
+}
+
+fn Model.toggle(edit self, hand: Hand) {
+  if @down.has(hand) {
+    _ = @down.swap_remove(hand)
+    if @holder == hand { @let_go() }
+  } else {
+    _ = @down.add(hand)
+    if @holder is none {
+      @holder = hand
+      @held_ms = 0
+    }
+  }
+}
+
+fn move(tab: BrowserTab, hand: Hand, is_down: Bool) {
+  match hand {
+    :mouse => if is_down { tab.pointer_down() } else { tab.pointer_up() }
+    else => if is_down { tab.key_down(hand.name) } else { tab.key_up(hand.name) }
+  }
+}
+
+test "two keys and the mouse, in any order, paint what a plain model does" (steps: Steps) {
+  set_time_limit(120s)
+  tab = play.begin()
+  tab.hover(brush)
+  var model = Model {}
+  for step in steps {
+    match step {
+      :toggle(hand) => {
+        model.toggle(hand)
+        move(tab, hand, model.down.has(hand))
+      }
+      :look_away => {
+        model.let_go()
+        tab.hide()
+        tab.show()
+      }
+      else => {
+        // The odd millisecond keeps a step from coming at the same moment as a touch.
+        ms = match step {
+          :blink => 151
+          :linger => 401
+          else => 3001
+        }
+
+        model.held_ms += ms
+        wait(Duration.from_ms(ms))
+      }
+    }
+
+    is_finished = model.fixed.size == 6
+    shown = if is_finished { model.fixed } else { model.fixed + [model.touches()] }
+    expect gains(tab) == shown.map(touches => "+{touches}")
+    expect tab.is_visible("Fee: {25 + shown.sum()} crowns")
+    if is_finished { break }
+  }
+}
+
+test "a press counts from 200 ms" {
+  tab = play.begin()
+  for time in [199ms, 201ms] {
+    tab.key_down("space")
+    wait(time)
+    tab.key_up("space")
+  }
+
+  expect gains(tab) == ["+0", "+1", "+0"]
+}
+
+test "a second finger neither starts a stroke nor ends one" {
+  set_time_limit(120s)
+  tab = open_blank_tab()
+  tab.add_touch_screen()
+  tab.visit("/?season=1")
+  play.go_on(tab)
+  tab.finger_down(brush, 10.0, 10.0)
+  wait(time_for(3))
+  tab.finger_down(brush, 60.0, 10.0, finger: 2)
+  tab.finger_up(finger: 2)
+  wait(100ms)
+  expect gains(tab) == ["+5"]
+  tab.finger_up()
+  wait(1s)
+  expect gains(tab) == ["+5", "+0"]
+}
