@@ -45,6 +45,15 @@ test "the best purse outlasts a reload and a worse season" {
   expect figures[0] == "265" and figures[2] == "275"
 }
 
+test "of two tabs that play at once, the better purse is kept" {
+  first = begin()
+  second = begin()
+  deliver(first, [10, 0, 0, 0, 0, 0])
+  deliver(second, [0, 0, 0, 0, 0, 0])
+  second.reload()
+  expect second.is_visible("Your best purse is 35 crowns.")
+}
+
 test "a friend who follows the link to a new season gets the same ship" {
   tab = begin()
   play_season(tab, [0, 0, 0, 0, 0, 0])

@@ -1,6 +1,6 @@
 // The Maestro is the painter to beat. He looks for a bold portrait that is still recognized, though
 // he doesn't always find the boldest.
-import ./commission { Commission }
+import ./commission { Commission, retainer }
 import ./face { Face, Feature, feature_count }
 import ./ship { Ship }
 
@@ -10,6 +10,10 @@ const sketch_steps = 2
 // The same commission, as the Maestro would have painted it.
 pub fn paint(commission: Commission) -> Commission {
   claim result.is_success() and result.ship == commission.ship and result.rate == commission.rate
+  claim result.portrait.ideal == commission.portrait.ideal
+
+  // The gallery divides by what he earns.
+  claim result.earnings() >= retainer
 
   fresh = Commission(commission.ship, commission.portrait.ideal, commission.rate)
   var best = fresh
@@ -23,6 +27,7 @@ pub fn paint(commission: Commission) -> Commission {
 
 fn copy_sketch(fresh: Commission, sketch: Face) -> Commission {
   claim result.ship == fresh.ship and result.rate == fresh.rate
+  claim result.portrait.ideal == fresh.portrait.ideal
 
   var work = fresh
   for feature in Feature.all {
