@@ -1,3 +1,4 @@
+import random
 import test_tabs { BrowserTab, open_blank_tab, wait }
 import ./playing as play { brush, gains, time_for }
 
@@ -44,15 +45,16 @@ fn Model.toggle(edit self, hand: Hand) {
   }
 }
 
-fn move(tab: BrowserTab, hand: Hand, is_down: Bool) {
+// A real mouse needs Chromium, which is slow. Otherwise the button is just sent its events.
+fn move(tab: BrowserTab, hand: Hand, is_down: Bool, has_real_mouse: Bool) {
   match hand {
-    :mouse => if is_down { tab.pointer_down() } else { tab.pointer_up() }
+    :mouse if has_real_mouse => if is_down { tab.pointer_down() } else { tab.pointer_up() }
+    :mouse => tab.fire_event(brush, if is_down { "pointerdown" } else { "pointerup" })
     else => if is_down { tab.key_down(hand.name) } else { tab.key_up(hand.name) }
   }
 }
 
-test "two keys and the mouse, in any order, paint what a plain model does" (steps: Steps) {
-  set_time_limit(120s)
+fn compare_with_model(steps: [Step], has_real_mouse: Bool) {
   tab = play.begin()
   tab.hover(brush)
   var model = Model {}
@@ -60,7 +62,7 @@ test "two keys and the mouse, in any order, paint what a plain model does" (step
     match step {
       :toggle(hand) => {
         model.toggle(hand)
-        move(tab, hand, model.down.has(hand))
+        move(tab, hand, model.down.has(hand), has_real_mouse)
       }
       :look_away => {
         model.let_go()
@@ -86,6 +88,20 @@ test "two keys and the mouse, in any order, paint what a plain model does" (step
     expect tab.is_visible("Fee: {25 + shown.sum()} crowns")
     if is_finished { break }
   }
+}
+
+test "two keys and the mouse, in any order, paint what a plain model does" (steps: Steps) {
+  set_time_limit(120s)
+  compare_with_model(steps, false)
+}
+
+test "so they do with a real mouse" {
+  set_time_limit(120s)
+  kinds: List<Step> = [
+    :toggle(:space), :toggle(:enter), :toggle(:mouse), :blink, :linger, :dwell, :look_away,
+  ]
+  var rng = random.new(each(0..8))
+  compare_with_model(List.filled_by(24, _ => kinds[rng.below(kinds.size)]), true)
 }
 
 test "a press counts from 200 ms" {
