@@ -1,7 +1,7 @@
 #!/usr/bin/env node
-// Leaving the page counts as letting go, even while the page stays in view, as it does beside
-// another window. A page test can hide its tab but can't take the focus from it, so this drives the
-// built site in Chromium.
+// Leaving the page counts as letting go, whether it loses the focus, as it does beside another
+// window, or only goes out of view, as when a phone is locked. A page test can't do one without the
+// other, so this drives the built site in Chromium.
 import assert from "node:assert/strict"
 import { spawn } from "node:child_process"
 import { once } from "node:events"
@@ -78,15 +78,18 @@ async function until(what, isSo) {
   assert.fail(`expected that ${what}`)
 }
 
-async function leaveMidStroke(tab, feature, next) {
+// The browser blurs the page's window when a frame takes the focus, and doesn't hide it.
+const loseFocus = `document.body.appendChild(document.createElement("iframe")).contentWindow.focus()`
+const reportHidden = `document.dispatchEvent(new Event("visibilitychange", { bubbles: true }))`
+
+async function leaveMidStroke(tab, leave, feature, next) {
   const fee = () => tab.text(".plaque")
   assert.equal(await tab.text("#brush"), `Hold to flatter the ${feature}`)
   const before = await fee()
   await tab.space("keyDown")
   await until("holding Space raises the fee", async () => (await fee()) !== before)
 
-  // The browser blurs the page's window when a frame takes the focus, and doesn't hide it.
-  await tab.run(`document.body.appendChild(document.createElement("iframe")).contentWindow.focus()`)
+  await tab.run(leave)
   const movedOn = `Hold to flatter the ${next}`
   await until("leaving ends the stroke", async () => (await tab.text("#brush")) === movedOn)
   assert.equal(await tab.run("document.visibilityState"), "visible")
@@ -111,8 +114,9 @@ try {
 
   // A new screen takes no presses for 400 ms. This waits on the page's clock, in case it's slow.
   await tab.run("new Promise(resolve => setTimeout(resolve, 1000))")
-  await leaveMidStroke(tab, "brow", "eyes")
-  await leaveMidStroke(tab, "eyes", "nose")
+  await leaveMidStroke(tab, loseFocus, "brow", "eyes")
+  await leaveMidStroke(tab, reportHidden, "eyes", "nose")
+  await leaveMidStroke(tab, loseFocus, "nose", "ears")
 } finally {
   await chromium.stop()
   server.close()

@@ -1,7 +1,9 @@
 import test_tabs { css, wait }
 import ./face { Face }
-import ./measuring { drawn_face }
+import ./measuring { drawn_face, shows }
 import ./playing { begin, deliver, gains, go_on, paint }
+import ./season { Season }
+import ./ship { Passenger }
 
 with test_tabs
 
@@ -143,7 +145,16 @@ test "on the fullest ship everyone has their own pin and doubts, and only the go
   expect tab.is_visible("You lose your fee of 415 crowns.") and tab.texts(purse) == ["Purse: 100"]
 
   goat = Face { brow: 41, eyes: 38, nose: 11, ears: 14, mouth: 36, neck: 42 }
-  expect drawn_face(tab, ".spouse") == goat and drawn_face(tab, ".greeted") == goat
+  for place in [".spouse", ".greeted"] {
+    expect shows(tab, place, Passenger { role: :goat, face: goat })
+  }
+
   expect drawn_face(tab, ".picture") == Face { ..goat, brow: 43, eyes: 40, ears: 34 }
   expect tab.count(css(".aboard")) == 5
+  for place, passenger in Season(1).commissions[4].ship.passengers[..5] {
+    expect shows(tab, ":nth-child({place + 1} of .aboard)", passenger)
+  }
+
+  go_on(tab)
+  expect shows(tab, ".blunder .spouse", Passenger { role: :goat, face: goat })
 }

@@ -1,6 +1,14 @@
 // Reads faces back from their drawings.
 import test_tabs { BrowserTab, css }
 import ./face { Face, Level }
+import ./people { color }
+import ./ship { Passenger }
+
+// Whether the figure inside this element has the passenger's face, and the clothes of their role.
+pub fn shows(tab: BrowserTab, within: Str, passenger: Passenger) -> Bool {
+  drawn_face(tab, within) == passenger.face
+    and tab.count(css("{within} [fill='{color(passenger.role)}']")) > 0
+}
 
 // The face that is drawn inside this element. Each line has the number in the drawing that follows
 // a feature, and what that is at level 0 and at level 100.

@@ -1,5 +1,6 @@
 import test_tabs { BrowserTab, css }
-import ./measuring { drawn_face }
+import ./measuring { drawn_face, shows }
+import ./people { People }
 import ./playing { begin, deliver, go_on }
 import ./season { Season, Seed }
 
@@ -82,17 +83,27 @@ test "a phone has the same names and marks, in fewer words" {
 }
 
 // The page deals in JavaScript and the test doesn't, so this also shows that the two agree.
-test "everyone who sails is drawn with their own face, in other seasons too" {
+test "everyone who sails is drawn with their own name and face, in other seasons too" {
   set_time_limit(120s)
   seed: Seed = each(1, 2, 31_415, 999_999)
   tab = begin(seed: seed)
-  for commission in Season(seed).commissions {
+  var sitters = List<Text>()
+  for index, commission in Season(seed).commissions {
+    people = People.of(seed, index)
     aboard = commission.ship.passengers
-    expect tab.texts(css(".passenger h3"))[1..] == aboard[1..].map(other => "The {other.role.name}")
-    for place, passenger in aboard { expect drawn_face(tab, card(place)) == passenger.face }
-    expect drawn_face(tab, ".canvas") == aboard[0].face
+    sitters.push(people.name(:sitter))
+    expect tab.texts(css(".passenger h3")) == aboard.map(other => people.label(other.role))
+    for place, passenger in aboard { expect shows(tab, card(place), passenger) }
+    expect shows(tab, ".canvas", aboard[0])
     expect drawn_face(tab, ".cameo") == commission.portrait.ideal
+
     deliver(tab, [0, 0, 0, 0, 0, 0])
+    for place, passenger in aboard {
+      expect shows(tab, ".tally li:nth-child({place + 1})", passenger)
+    }
+
     go_on(tab)
   }
+
+  expect tab.texts(css(".plaque")) == sitters
 }

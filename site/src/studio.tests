@@ -128,6 +128,13 @@ test "the ruler pins whoever differs in the current feature, and shows the strok
   expect tab.count(css(".stroke[style*='left: 39%'][style*='width: 20%']")) == 1
 }
 
+test "a stroke runs to the right even on a feature that the suitor wants smaller" {
+  tab = begin()
+  tab.key_down("space")
+  wait(time_for(12))
+  expect tab.count(css(".stroke[style*='left: 41%'][style*='width: 12%']")) == 1
+}
+
 // The cousin starts 2,519 doubts behind the sitter. Each touch of the ears takes 62 from that, and
 // each touch of the mouth adds 48.
 test "the apprentice judges each stroke, but only once it's too late" {
