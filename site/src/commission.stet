@@ -1,5 +1,5 @@
 // A commission is one portrait, the ship that will carry it, and the price that was agreed.
-import ./face { Face, Feature, feature_count }
+import ./face { Face, Feature, feature_count, top_level }
 import ./portrait { Portrait }
 import ./ship { Passenger, Ship }
 
@@ -47,6 +47,9 @@ pub fn Commission.earnings(self) -> Int {
   // A painter never owes money, and an honest one is always paid.
   claim result >= 0
   claim if @portrait.face == @ship.sitter() { result == retainer }
+
+  // There is a top fee, so a purse can't overflow.
+  claim result <= retainer + @rate * feature_count * top_level
 
   if @is_success() { @fee() } else { 0 }
 }

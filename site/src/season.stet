@@ -59,12 +59,7 @@ spec fn stages_passed(season: Season) -> Int {
   }
 }
 
-// What a commission has brought in, which is nothing before its wedding.
-spec fn paid_for(season: Season, i: Int) -> Int {
-  require 0 <= i < commission_count
-
-  if stages_passed(season) >= 3 * i + 2 { season.commissions[i].earnings() } else { 0 }
-}
+spec fn weddings_held(season: Season) -> Int { (stages_passed(season) + 1) / 3 }
 
 // The ships get more crowded as the pay gets better.
 table others_aboard(number: Rate) -> List<Role> {
@@ -99,7 +94,7 @@ pub fn Season.is_last(self) -> Bool { @index == commission_count - 1 }
 
 // A fee reaches the purse at the wedding, so the purse doesn't give the verdict away.
 pub fn Season.purse(self) -> Int {
-  claim result == range_list(0, commission_count).sum(i => paid_for(self, i))
+  claim result == @commissions[..weddings_held(self)].sum(commission => commission.earnings())
   claim result >= 0
   claim never panics
 
