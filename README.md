@@ -16,7 +16,7 @@ The browser keeps your best purse and whether the sound is on. A reload abandons
 
     stet run --watch    # serves it at http://127.0.0.1:8080, and needs Node 22.15 or later
     stet prove
-    stet test           # some of the tests need Chromium
+    stet test --scripts # some of the tests need Chromium
     stet release        # writes the site to site/dist
 
 It's written in Stet, whose pages are experimental. This one has been tried only in Chromium.
@@ -26,35 +26,54 @@ It's written in Stet, whose pages are experimental. This one has been tried only
 A face is six features, each from 0 to 100. The suitor's *doubts* about a passenger are the six gaps
 from the portrait, squared and added up. Hats, hair and complexion count for nothing.
 
-These are **proved,** for every face and every ship:
+These are **proved,** for every face, ship and season:
 
 - The suitor greets a passenger with the fewest doubts. A tie goes to the sitter, or else to
   whoever is listed first.
 - An unaltered portrait always identifies the sitter, and earns the retainer. Nobody else aboard
-  has the sitter's face.
-- A touch changes only the current feature, by one step toward the suitor's taste and never past
-  it. Each such step raises the fee by the agreed rate.
-- Moving on fixes a feature. Nothing that can be done to a season afterward changes it, and the
-  passengers never change at all.
-- Only a finished portrait is shipped. It earns its fee if the sitter is greeted, and otherwise
-  nothing.
+  has the sitter's face, and no two passengers have the same role.
+- A touch changes only the current feature of the current commission, by one step toward the
+  suitor's taste and never past it. Each such step raises the fee by the agreed rate.
+- Moving on fixes that one feature. Nothing that can be done to a season afterward changes it, and
+  the passengers and terms never change at all. A commission that hasn't been reached is still a
+  true likeness.
+- Each commission goes from studio to voyage to wedding, and the gallery follows the fifth. No stage
+  is skipped or gone back to. Only a finished portrait is shipped, and one always can be.
+- A portrait earns its fee if the sitter is greeted, and otherwise nothing. The purse starts empty,
+  and gains those earnings once, at the wedding. Nothing else changes it.
+- Flattering everything to the limit always weds the wrong person.
+- A passenger is marked for just the features that are 10 or more from the sitter's. Each touch of a
+  ▲ cuts the sitter's lead in doubts over that passenger, and each touch of a ▽ adds to it.
 - The rival's portrait always identifies the sitter. It isn't always the boldest that would.
+- Dealing a season never panics, and leaves none of its cast ashore.
+
+The proofs stop at the page. The compiler checks that it touches a season, or moves on, only in the
+code for a stroke. But nothing proves when a stroke starts or ends, what is drawn, or that a season
+is replaced only from the gallery. Nor is it proved that the deal ends, since it draws ships until
+one is a risk.
 
 These are **only tested:**
 
-- All that the page shows: that every passenger is on view before the first stroke, that the
-  drawings follow the features, and the ruler, the apprentice, the doubts, the purse and the gallery.
+- All that the page shows: the ruler, the apprentice, the doubts, the purse and the gallery. Every
+  passenger's name and drawn face is read back before the first stroke in four whole seasons, and
+  their marks in season 1, on a wide screen and a phone.
 - That holding and letting go, by pointer, finger or key, make the right touches and move on once,
-  even when they're interrupted or doubled.
-- That a season's number always gives the same commissions, and that flattering everything to the
-  limit always weds the wrong person.
+  even when they're interrupted or doubled. Two keys and the mouse are compared with a plain model.
+  After each event, tests check that the brush moves only while it's held, and is held only while
+  there's a feature to paint.
+- That leaving the page counts as letting go. Only test/leaving.mjs tries losing the focus and being
+  hidden separately.
+- That a season's number always gives the same commissions, and that its link opens them. Season 1
+  is written out in site/src/links.tests, and 2,000 seasons are pinned there by hashes. A change to
+  the deal, or to the names, would change what shared links open.
+- That the best purse is kept.
 
 Tests play the sound, but nothing checks how it sounds. The page hasn't been tried with a screen
 reader.
 
 ## The code
 
-It's all in site/src.
+It's all in site/src, apart from one test script in test/.
 
 | Part | Files |
 |-|-|
