@@ -50,7 +50,8 @@ These are **proved,** for every face, ship and season:
 The proofs stop at the page. The compiler checks that it touches a season, or moves on, only in the
 code for a stroke. But nothing proves when a stroke starts or ends, what is drawn, or that a season
 is replaced only from the gallery. Nor is it proved that the deal ends, since it draws ships until
-one is a risk.
+one is a risk. The rules on how a season changes cover every method of `Season`, even a new one, but
+wouldn't cover a plain function in season.stet that edited one.
 
 These are **only tested:**
 
