@@ -74,7 +74,7 @@ reader.
 
 ## The code
 
-It's all in site/src, apart from one test script in test/.
+It's all in site/src, apart from the test scripts in test/.
 
 | Part | Files |
 |-|-|

@@ -3,80 +3,8 @@
 // window, or only goes out of view, as when a phone is locked. A page test can't do one without the
 // other, so this drives the built site in Chromium.
 import assert from "node:assert/strict"
-import { spawn } from "node:child_process"
-import { once } from "node:events"
-import { mkdtemp, readFile, rm } from "node:fs/promises"
-import { createServer } from "node:http"
-import { tmpdir } from "node:os"
-import { extname, join } from "node:path"
 import { setTimeout as sleep } from "node:timers/promises"
-
-const types = { ".html": "text/html", ".js": "text/javascript", ".css": "text/css" }
-
-async function serveSite() {
-  const server = createServer(async (request, response) => {
-    const { pathname } = new URL(request.url, "http://127.0.0.1")
-    const file = join(process.env.SITE, pathname === "/" ? "index.html" : pathname)
-    const body = await readFile(file).catch(() => null)
-    response.writeHead(body ? 200 : 404, { "content-type": types[extname(file)] ?? "text/plain" })
-    response.end(body)
-  })
-  await once(server.listen(0, "127.0.0.1"), "listening")
-  return server
-}
-
-// Chromium's DevTools protocol is JSON on two pipes, with a zero byte after each message.
-function startChromium(profile) {
-  const flags = ["--headless", "--remote-debugging-pipe", `--user-data-dir=${profile}`]
-  if (process.getuid() === 0) flags.push("--no-sandbox") // It won't start as root otherwise.
-  const child = spawn(process.env.CHROME ?? process.env.CHROME_PATH ?? "chromium", flags, {
-    stdio: ["ignore", "ignore", "ignore", "pipe", "pipe"],
-    timeout: 120_000,
-  })
-  const exited = once(child, "exit")
-  const waiting = []
-  let unread = ""
-  child.stdio[4].setEncoding("utf8").on("data", chunk => {
-    const messages = (unread + chunk).split("\0")
-    unread = messages.pop()
-    for (const message of messages.map(text => JSON.parse(text))) waiting[message.id]?.(message)
-  })
-
-  async function call(method, params, sessionId) {
-    const id = waiting.length
-    const reply = new Promise(resolve => waiting.push(resolve))
-    child.stdio[3].write(JSON.stringify({ id, method, params, sessionId }) + "\0")
-    const { result, error } = await Promise.race([reply, exited.then(() => ({ error: "exited" }))])
-    assert.equal(error, undefined, `${method}: ${JSON.stringify(error)}`)
-    return result
-  }
-
-  return { call, stop: () => (child.kill(), exited) }
-}
-
-async function openTab(chromium, url) {
-  const { targetId } = await chromium.call("Target.createTarget", { url: "about:blank" })
-  const { sessionId } = await chromium.call("Target.attachToTarget", { targetId, flatten: true })
-  const call = (method, params) => chromium.call(method, params, sessionId)
-  await call("Page.navigate", { url })
-  await call("Page.bringToFront")
-
-  const run = async expression =>
-    (await call("Runtime.evaluate", { expression, awaitPromise: true })).result.value
-  return {
-    run,
-    text: selector => run(`document.querySelector("${selector}")?.textContent`),
-    space: type => call("Input.dispatchKeyEvent", { type, key: " ", windowsVirtualKeyCode: 32 }),
-  }
-}
-
-async function until(what, isSo) {
-  for (let tries = 0; tries < 1000; tries++) {
-    if (await isSo()) return
-    await sleep(20)
-  }
-  assert.fail(`expected that ${what}`)
-}
+import { until, withBrowser } from "./chromium.mjs"
 
 // The browser blurs the page's window when a frame takes the focus, and doesn't hide it.
 const loseFocus = `document.body.appendChild(document.createElement("iframe")).contentWindow.focus()`
@@ -103,22 +31,9 @@ async function leaveMidStroke(tab, leave, feature, next) {
   assert.deepEqual([await fee(), await tab.text("#brush")], [fixed, movedOn])
 }
 
-const profile = await mkdtemp(join(tmpdir(), "likeness-"))
-const server = await serveSite()
-const chromium = startChromium(profile)
-try {
-  const tab = await openTab(chromium, `http://127.0.0.1:${server.address().port}/?season=1`)
-  await until("the page loads", async () => (await tab.text(".grand")) === "Take up the brush")
-  await tab.run(`document.querySelector(".grand").click()`)
-  await until("the studio opens", () => tab.text("#brush"))
-
-  // A new screen takes no presses for 400 ms. This waits on the page's clock, in case it's slow.
-  await tab.run("new Promise(resolve => setTimeout(resolve, 1000))")
+await withBrowser(async openStudio => {
+  const tab = await openStudio()
   await leaveMidStroke(tab, loseFocus, "brow", "eyes")
   await leaveMidStroke(tab, reportHidden, "eyes", "nose")
   await leaveMidStroke(tab, loseFocus, "nose", "ears")
-} finally {
-  await chromium.stop()
-  server.close()
-  await rm(profile, { recursive: true, force: true, maxRetries: 10 })
-}
+})
