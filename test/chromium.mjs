@@ -59,7 +59,8 @@ async function openTab(chromium, url) {
   await call("Page.bringToFront")
 
   const run = async expression =>
-    (await call("Runtime.evaluate", { expression, awaitPromise: true })).result.value
+    (await call("Runtime.evaluate", { expression, awaitPromise: true, returnByValue: true }))
+      .result.value
   return {
     call,
     run,
