@@ -2,6 +2,7 @@
 // A stroke ends when whatever began it is let go, no matter what else is held down. A page test has
 // only one mouse button and one name for each key, so this drives the built site in Chromium.
 import assert from "node:assert/strict"
+import { isDeepStrictEqual } from "node:util"
 import { withBrowser } from "./chromium.mjs"
 
 // The numbers are the bits of an event's `buttons`.
@@ -10,7 +11,10 @@ const mouseButtons = { left: 1, right: 2, middle: 4 }
 // A key's name depends on what else is held. On a Mac, Option makes Space a no-break space.
 const keyNames = {
   Space: held => (held.has("AltLeft") ? "\u00a0" : " "),
+  Enter: () => "Enter",
+  NumpadEnter: () => "Enter",
   AltLeft: () => "Alt",
+  KeyA: held => (held.has("AltLeft") ? "å" : "a"),
 }
 
 // Returns a function that presses a button or a key, or lets it go if it's down. The mouse is over
@@ -36,13 +40,48 @@ async function handsOn(tab) {
   }
 }
 
+const holders = ["left", "Space", "Enter", "NumpadEnter"]
+const inputs = [...Object.keys(mouseButtons), ...Object.keys(keyNames)]
+
+// Each holder is joined by each other input, which is let go either before it or after it.
+const strokes = holders.flatMap(holder =>
+  inputs
+    .filter(other => other !== holder)
+    .flatMap(other => [[holder, other, other, holder], [holder, other, holder, other]]),
+)
+
+// The last feature is left out, since the button goes once that's painted.
+const strokesPerPortrait = 5
+
+const brushState = `({
+  isHeld: document.querySelector("#brush").classList.contains("held"),
+  paintedCount: document.querySelectorAll(".letter .painted").length,
+})`
+
+// The brush is held until its holder comes up, and at that moment exactly one feature is fixed.
+async function isPaintedRightly(tab, toggle, stroke, earlierCount) {
+  const releasedAt = stroke.lastIndexOf(stroke[0])
+  let isRight = true
+  for (const [step, input] of stroke.entries()) {
+    await toggle(input)
+    const isHeld = step < releasedAt
+    const expected = { isHeld, paintedCount: earlierCount + (isHeld ? 0 : 1) }
+    isRight &&= isDeepStrictEqual(await tab.run(brushState), expected)
+  }
+  return isRight
+}
+
 await withBrowser(async openStudio => {
-  const labels = []
-  for (const [holder, other] of [["left", "right"], ["Space", "AltLeft"]]) {
+  const wrong = []
+  while (strokes.length > 0) {
     const tab = await openStudio()
     const toggle = await handsOn(tab)
-    for (const input of [holder, other, holder]) await toggle(input)
-    labels.push(await tab.text("#brush"))
+    for (let count = 0; count < strokesPerPortrait && strokes.length > 0; count++) {
+      const stroke = strokes.shift()
+      if (await isPaintedRightly(tab, toggle, stroke, count)) continue
+      wrong.push(stroke.join(" "))
+      break
+    }
   }
-  assert.deepEqual(labels, ["Hold to flatter the eyes", "Hold to flatter the eyes"])
+  assert.deepEqual(wrong, [])
 })
