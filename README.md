@@ -59,9 +59,9 @@ These are **only tested:**
   passenger's name and drawn face is read back before the first stroke in four whole seasons, and
   their marks in season 1, on a wide screen and a phone.
 - That holding and letting go, by pointer, finger or key, make the right touches and move on once,
-  even when they're interrupted or doubled. Two keys and the mouse are compared with a plain model.
-  After each event, tests check that the brush moves only while it's held, and is held only while
-  there's a feature to paint.
+  even when they're interrupted or doubled. Two keys and the mouse are compared with a plain model,
+  and each way of holding is tried with a second key or mouse button down. After each event, tests
+  check that the brush moves only while it's held, and is held only while there's a feature to paint.
 - That leaving the page counts as letting go. Only test/leaving.mjs tries losing the focus and being
   hidden separately.
 - That a season's number always gives the same commissions, and that its link opens them. Season 1

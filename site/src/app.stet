@@ -17,7 +17,7 @@ claim never uses Season.touch except [game.flatter]
 claim never uses Season.move_on except [game.end_stroke]
 
 view Page() {
-  <main class="dark" on.keydown={hear_key(event)} on.keyup={game.release(:key(event.key))}>
+  <main class="dark" on.keydown={hear_key(event)} on.keyup={game.release(:key(event.code))}>
     if game.has_begun { <Masthead/> }
     match game.season.stage {
       :studio if not game.has_begun => <Welcome/>

@@ -73,8 +73,9 @@ task sail {
 }
 
 // Whatever is holding the brush down. Only the same thing can let it go, so a second finger or a
-// stray key doesn't end a stroke.
-pub type Grip = pointer(id: Int) | key(name: Text)
+// stray key doesn't end a stroke. A key is known by its code, since its name can change while it's
+// down.
+pub type Grip = pointer(id: Int) | key(code: Text)
 
 pub var grip: Grip? = none
 

@@ -1,4 +1,5 @@
 // The screen on which a portrait is painted.
+import browser
 import ./apprentice { Apprentice }
 import ./face { Feature }
 import ./figure { place_of }
@@ -80,7 +81,7 @@ view BrushButton(feature: Feature) {
     autofocus
     on.pointerdown={if event.button == 0 { game.press(:pointer(event.id)) }}
     // With a handler for moves, the button hears the release even if the pointer has slid off it.
-    on.pointermove={}
+    on.pointermove={if has_let_go(event) { game.release(:pointer(event.id)) }}
     on.pointerup={game.release(:pointer(event.id))}
     on.pointercancel={game.release(:pointer(event.id))}
     on.contextmenu.prevent={}
@@ -97,8 +98,15 @@ view BrushButton(feature: Feature) {
   <p class="hint">"Or hold Space. A quick tap leaves a feature as it is."</p>
 }
 
+// While another of a mouse's buttons is down, the main one's release is reported only as a move.
+fn has_let_go(move: PointerEvent) -> Bool {
+  if move.touch { return false }
+  mouse = browser.event_of(move.handle)?.as<MouseEvent>() else panic("a move is a mouse event")
+  (mouse.buttons & 1) == 0
+}
+
 // A key that was already down on the last screen only repeats, and mustn't start a stroke.
 pub fn hold_key(event: KeyEvent) {
   event.prevent_default()
-  if not event.repeat { game.press(:key(event.key)) }
+  if not event.repeat { game.press(:key(event.code)) }
 }
