@@ -1,19 +1,34 @@
-import test_tabs { css }
-import ./playing { begin, deliver, go_on, paint }
+import test_tabs { BrowserTab, css }
+import ./playing { begin, brush, deliver, go_on, paint }
 
 with test_tabs
 
-test "the fee doesn't hide a pin, even when five passengers have much the same neck" {
+fn expect_legible_pins(tab: BrowserTab) {
+  names = tab.bounding_boxes(css(".pin span"))
+  around = tab.bounding_boxes(css(".canvas, .plaque, .request, #brush, .passengers, .apprentice"))
+  for i, name in names {
+    expect around.count(other => other.overlaps(name)) == 0
+    expect names[..i].count(other => other.overlaps(name)) == 0
+  }
+}
+
+// Season 1 has long names side by side, and season 14 has the tallest stack that there can be. The
+// ruler is at its shortest on the middle screen.
+test "every pin can be read, and the button stays in sight and in place for a whole portrait" {
   set_time_limit(120s)
-  tab = begin(seed: 14)
-  for _ in 0..4 {
-    deliver(tab, [0, 0, 0, 0, 0, 0])
+  tab = begin(seed: each(1, 14))
+  (width, height) = each((1280, 800), (720, 900), (360, 720))
+  tab.resize(width, height)
+  for _ in 0..5 {
+    button = tab.bounding_box(brush)
+    expect button.y + button.height <= F64(height)
+    for _ in Feature.all {
+      expect_legible_pins(tab)
+      expect tab.bounding_box(brush) == button
+      paint(tab, [0])
+    }
+
+    deliver(tab, [])
     go_on(tab)
   }
-
-  paint(tab, [0, 0, 0, 0, 0])
-  fee = tab.bounding_box(css(".plaque"))
-  names = tab.bounding_boxes(css(".pin span"))
-  expect names.size == 6
-  expect names.count(name => name.overlaps(fee)) == 0
 }
