@@ -57,7 +57,8 @@ These are **only tested:**
 
 - All that the page shows: the ruler, the apprentice, the doubts, the purse and the gallery. Every
   passenger's name and drawn face is read back before the first stroke in four whole seasons, and
-  their marks in season 1, on a wide screen and a phone.
+  their marks in season 1, on a wide screen and a phone. Nothing covers a name on the ruler, in two
+  whole seasons on three sizes of screen.
 - That holding and letting go, by pointer, finger or key, make the right touches and move on once,
   even when they're interrupted or doubled. Two keys and the mouse are compared with a plain model,
   and each way of holding is tried with a second key or mouse button down. After each event, tests

@@ -1,6 +1,7 @@
-.gauge { display: flex; align-items: end; gap: 0.4rem; height: 5.4rem; padding: 0 0 0.3rem 0.6rem; isolation: isolate }
+.gauge { display: flex; align-items: end; gap: 0.4rem; height: var(--gauge-height); padding: 0 0 0.3rem 0.6rem; isolation: isolate }
 
 .ruler {
+  container-type: inline-size;
   position: relative;
   flex: 1;
   height: 1rem;
@@ -30,19 +31,20 @@
   bottom: 100%;
   z-index: calc(9 - var(--row));
   width: 2px;
-  height: calc(0.4rem + var(--row) * 1.15rem);
+  height: calc(0.4rem + var(--row) * var(--pin-row-height));
   margin-left: -1px;
   background: color-mix(in oklab, var(--color) 70%, white);
 }
 
+/* A name shrinks with a short ruler, to stay within the share of it that `pin_width` allows. */
 .pin span {
   position: absolute;
   bottom: 100%;
-  padding: 0 0.35rem;
+  padding: 0 0.4em;
   border-radius: 0.25rem;
   background: color-mix(in oklab, var(--color) 78%, black);
   color: white;
-  font-size: 0.85rem;
+  font-size: min(0.85rem, 4cqw);
   line-height: 1.08rem;
   translate: -50%;
 }

@@ -90,6 +90,12 @@ pub fn pins(commission: Commission, feature: Feature) -> List<Pin> {
   placed
 }
 
+// The most rows of pins that any feature needs.
+pub fn pin_row_count(commission: Commission) -> Int {
+  rows = Feature.all.flat_map(feature => pins(commission, feature).map(pin => pin.row))
+  1 + (rows.max() else panic("the sitter always has a pin"))
+}
+
 // How a picture would be received if it sailed as it is.
 pub type Outlook = safe | near(Role) | mistaken(Role)
 

@@ -8,6 +8,7 @@ import ./gauge { Gauge }
 import ./letter { Letter }
 import ./painting { Painting }
 import ./passengers { Passengers }
+import ./reading { pin_row_count }
 import ./words
 
 pub view Studio() {
@@ -16,7 +17,7 @@ pub view Studio() {
       <Letter commission={game.commission} people={game.people}/>
       <Apprentice commission={game.commission} people={game.people}/>
     </div>
-    <section class="easel" aria-label="The easel">
+    <section class="easel" aria-label="The easel" style.--pin-rows={pin_row_count(game.commission)}>
       <Canvas/>
       <div class="controls">
         if game.commission.portrait.current() is some(feature) {
