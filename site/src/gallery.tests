@@ -80,3 +80,11 @@ test "a challenge links to this season, and a new season starts afresh" {
   expect tab.is_visible("Commission 1 of 5") and tab.texts(css(".purse")) == ["Purse: 0"]
   expect tab.is_focused("Hold to flatter the brow")
 }
+
+test "the address stops naming a friend's season once a new one is begun" {
+  tab = begin()
+  play_season(tab, [0, 0, 0, 0, 0, 0])
+  expect tab.address() == "/?season=1"
+  tab.click("Paint a new season")
+  expect tab.address() == "/"
+}
