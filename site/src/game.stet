@@ -18,6 +18,9 @@ pub live best_purse = storage.slot("best purse", 0)
 // A link can name a season, as in "?season=12".
 fn invited_seed() -> Seed? { Seed.of(try (try router.query("season")).to_int()) }
 
+// If the address names a season, it's the one that is being played.
+tested claim invited_seed() is none or invited_seed() == @season.seed
+
 fn random_seed() -> Seed { 1 + Random.below(999_999) }
 
 // For a moment after a screen appears, it takes no presses. Otherwise a double click could skip a
