@@ -67,7 +67,8 @@ These are **only tested:**
   hidden separately.
 - That a season's number always gives the same commissions, and that its link opens them. Season 1
   is written out in site/src/links.tests, and 2,000 seasons are pinned there by hashes. A change to
-  the deal, or to the names, would change what shared links open.
+  the deal, or to the names, would change what shared links open. The address never names a season
+  other than the one being played.
 - That the best purse is kept.
 
 Tests play the sound, but nothing checks how it sounds. The page hasn't been tried with a screen

@@ -1,4 +1,4 @@
-// Drives the built site in Chromium, for the scripts that need input which a page test can't give.
+// Drives the built site in Chromium, for the scripts that need what a page test can't give.
 import assert from "node:assert/strict"
 import { spawn } from "node:child_process"
 import { once } from "node:events"
@@ -10,11 +10,14 @@ import { setTimeout as sleep } from "node:timers/promises"
 
 const types = { ".html": "text/html", ".js": "text/javascript", ".css": "text/css" }
 
+// The site has to work in any folder, which a page test can't try.
+export const folder = "/games/likeness/"
+
 async function serveSite() {
   const server = createServer(async (request, response) => {
     const { pathname } = new URL(request.url, "http://127.0.0.1")
-    const file = join(process.env.SITE, pathname === "/" ? "index.html" : pathname)
-    const body = await readFile(file).catch(() => null)
+    const file = join(process.env.SITE, pathname.slice(folder.length) || "index.html")
+    const body = pathname.startsWith(folder) ? await readFile(file).catch(() => null) : null
     response.writeHead(body ? 200 : 404, { "content-type": types[extname(file)] ?? "text/plain" })
     response.end(body)
   })
@@ -79,7 +82,8 @@ export async function until(what, isSo) {
 
 // Opens season 1, and waits until its first feature can be painted.
 async function openStudio(chromium, server) {
-  const tab = await openTab(chromium, `http://127.0.0.1:${server.address().port}/?season=1`)
+  const origin = `http://127.0.0.1:${server.address().port}`
+  const tab = await openTab(chromium, `${origin}${folder}?season=1`)
   await until("the page loads", async () => (await tab.text(".grand")) === "Take up the brush")
   await tab.run(`document.querySelector(".grand").click()`)
   await until("the studio opens", () => tab.text("#brush"))

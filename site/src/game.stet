@@ -55,6 +55,9 @@ fn leave(stage: Stage) {
 pub fn start_new_season() {
   if settle.running { return }
   @season = Season(random_seed())
+
+  // This drops only the query, since the site may be in any folder.
+  if invited_seed() is not none { router.replace("?") }
   settle()
 }
 
