@@ -3,8 +3,10 @@
 import icons { Icon }
 import site
 import ./arrival { Arrival }
+import ./commission { Commission }
 import ./gallery { Gallery }
 import ./game
+import ./maestro
 import ./season { Season, commission_count }
 import ./sound
 import ./studio { Studio, hold_key }
@@ -15,6 +17,10 @@ const config = site.Config { base: "./" }
 // No handler, even one that's added later, paints or moves on except as part of a stroke.
 claim never uses Season.touch except [game.flatter]
 claim never uses Season.move_on except [game.end_stroke]
+
+// Nor does any go around those two. The Maestro paints only a copy.
+claim never uses Commission.touch except [game.flatter, maestro.paint]
+claim never uses Commission.move_on except [game.end_stroke, maestro.paint]
 
 view Page() {
   <main class="dark" on.keydown={hear_key(event)} on.keyup={game.release(:key(event.code))}>
