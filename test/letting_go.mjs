@@ -17,10 +17,12 @@ const keyNames = {
   KeyA: held => (held.has("AltLeft") ? "å" : "a"),
 }
 
+const brushBox = `document.querySelector("#brush").getBoundingClientRect().toJSON()`
+
 // Returns a function that presses a button or a key, or lets it go if it's down. The mouse is over
 // the brush's button.
 async function handsOn(tab) {
-  const { x, y } = await tab.run(`document.querySelector("#brush").getBoundingClientRect().toJSON()`)
+  const { x, y } = await tab.run(brushBox)
   const held = new Set()
   return async input => {
     const isDown = !held.delete(input)
