@@ -1,0 +1,27 @@
+import test_tabs { css, open_blank_tab }
+import ./playing { begin, brush, go_on }
+
+with test_tabs
+
+test "on a small phone, the portrait, the ruler and the button are on the screen at once" {
+  set_time_limit(120s)
+  tab = begin()
+  for (width, height) in [(375, 553), (844, 390), (667, 375)] {
+    tab.resize(width, height)
+    for target in [css(".canvas"), css(".gauge"), brush] {
+      box = tab.bounding_box(target)
+      expect box.y >= 0.0 and box.y + box.height <= F64(height)
+    }
+  }
+}
+
+test "a device with only a touch screen isn't told to hold Space" {
+  set_time_limit(120s)
+  expect begin().texts(css(".hint")) == ["Or hold Space. A quick tap leaves a feature as it is."]
+
+  phone = open_blank_tab(browser: "phone")
+  phone.add_touch_screen()
+  phone.visit("/?season=1")
+  go_on(phone)
+  expect phone.texts(css(".hint")) == ["A quick tap leaves a feature as it is."]
+}
