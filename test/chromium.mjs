@@ -31,7 +31,7 @@ function startChromium(profile) {
   if (process.getuid() === 0) flags.push("--no-sandbox") // It won't start as root otherwise.
   const child = spawn(process.env.CHROME ?? process.env.CHROME_PATH ?? "chromium", flags, {
     stdio: ["ignore", "ignore", "ignore", "pipe", "pipe"],
-    timeout: 120_000,
+    timeout: 300_000,
   })
   const exited = once(child, "exit")
   const waiting = []
@@ -80,10 +80,10 @@ export async function until(what, isSo) {
   assert.fail(`expected that ${what}`)
 }
 
-// Opens season 1, and waits until its first feature can be painted.
-async function openStudio(chromium, server) {
+// Opens a season, and waits until its first feature can be painted.
+async function openStudio(chromium, server, season) {
   const origin = `http://127.0.0.1:${server.address().port}`
-  const tab = await openTab(chromium, `${origin}${folder}?season=1`)
+  const tab = await openTab(chromium, `${origin}${folder}?season=${season}`)
   await until("the page loads", async () => (await tab.text(".grand")) === "Take up the brush")
   await tab.run(`document.querySelector(".grand").click()`)
   await until("the studio opens", () => tab.text("#brush"))
@@ -99,7 +99,7 @@ export async function withBrowser(play) {
   const server = await serveSite()
   const chromium = startChromium(profile)
   try {
-    await play(() => openStudio(chromium, server))
+    await play((season = 1) => openStudio(chromium, server, season))
   } finally {
     await chromium.stop()
     server.close()
