@@ -7,8 +7,8 @@ import { until, withBrowser } from "./chromium.mjs"
 const phones = [[320, 550], [375, 553], [360, 640], [660, 360], [667, 375], [844, 390]]
 
 // Many of these are at the edge of a layout.
-const widths = [320, 360, 414, 551, 655, 660, 704, 705, 896, 897, 1088, 1089, 1160, 1920]
-const heights = [360, 480, 481, 550, 584, 600, 640, 663, 679, 702, 760, 1000]
+const widths = [320, 360, 414, 551, 655, 660, 704, 705, 896, 897, 1088, 1089, 1120, 1168, 1920]
+const heights = [360, 480, 481, 550, 589, 605, 610, 652, 663, 679, 701, 760, 1000]
 const screens = widths
   .flatMap(width => heights.map(height => [width, height]))
   .filter(([width, height]) => height >= 550 || width >= 660)
@@ -21,22 +21,26 @@ function faults() {
   const name = element => `${element.classList[0] ?? element.tagName} "${element.textContent}"`
   const screen = new DOMRect(0, 0, document.documentElement.clientWidth, innerHeight)
   const isInside = (a, b) =>
-    a.left > b.left - 0.5 && a.right < b.right + 0.5 && a.top > b.top - 0.5 && a.bottom < b.bottom + 0.5
+    Math.max(b.left - a.left, a.right - b.right, b.top - a.top, a.bottom - b.bottom) < 0.5
   const overlap = (a, b) =>
     a.left < b.right && b.left < a.right && a.top < b.bottom && b.top < a.bottom
 
-  // Whatever the apprentice is saying, there has to be room for the longest remark.
-  const remark = document.createTreeWalker(all(".apprentice p")[0], NodeFilter.SHOW_TEXT).nextNode()
-  const said = remark.data
+  // There has to be room for the longest remark and the largest fee, whatever is showing now.
+  const [remark, fee] = [".apprentice p", ".plaque"].map(selector =>
+    document.createTreeWalker(all(selector)[0], NodeFilter.SHOW_TEXT).nextNode(),
+  )
+  const shown = [remark.data, fee.data]
   remark.data = "Master, that’s the chaplain! Is there a ▽ left to save us?"
+  fee.data = "Fee: 2,065 crowns"
 
   if (scrollY > 0) found.push("the page has scrolled")
   if (document.documentElement.scrollWidth > screen.width) found.push("the page is too wide")
 
-  const needed = [".canvas", ".plaque", ".ruler", ".pin span", ".grand", ".apprentice p", ".passenger"]
+  const ruler = [".ruler", ".pin span"]
+  const needed = [".canvas", ".plaque", ...ruler, ".grand", ".apprentice p", ".passenger"]
   const isFinished = all(".done").length > 0
   for (const selector of needed) {
-    const isExpected = !(isFinished && [".ruler", ".pin span"].includes(selector))
+    const isExpected = !(isFinished && ruler.includes(selector))
     if (isExpected && all(selector).length === 0) found.push(`${selector} is missing`)
   }
 
@@ -65,7 +69,8 @@ function faults() {
     if (all(selector).some(svg => svg.getCTM().a < least)) found.push(`${selector} is too small`)
   }
 
-  remark.data = said
+  remark.data = shown[0]
+  fee.data = shown[1]
   return found
 }
 

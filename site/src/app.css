@@ -1,4 +1,5 @@
 main {
+  --masthead-height: 3.7rem;
   display: grid;
   grid-template: auto 1fr / minmax(0, 1fr);
   gap: 0.5rem;
@@ -17,9 +18,14 @@ h1 { margin-right: auto; color: var(--gold); font-size: 1.5rem; font-style: ital
 .purse b { color: var(--gold); font-size: 1.2rem; font-variant-numeric: lining-nums }
 button.icon { background: none; color: var(--faint) }
 
+@media (max-width: 44rem), (max-height: 30rem) {
+  main { --masthead-height: 2.6rem; gap: 0.2rem; padding-top: 0.1rem }
+  header { min-height: 2.3rem }
+}
+
 @media (max-width: 44rem) {
-  main { gap: 0.2rem; padding: 0.1rem 0.6rem 1rem }
-  header { gap: 0.8rem; min-height: 2.3rem }
+  main { padding-inline: 0.6rem }
+  header { gap: 0.8rem }
   h1 { position: absolute; clip-path: inset(50%) }
   .progress { margin-right: auto }
 }

@@ -36,15 +36,16 @@
   background: color-mix(in oklab, var(--color) 70%, white);
 }
 
-/* A name shrinks with a short ruler, to stay within the share of it that `pin_width` allows. */
+/* A name shrinks with a short ruler, to stay within the share of it that `pin_width` allows. Once
+   it's as small as can be read, its padding shrinks. */
 .pin span {
   position: absolute;
   bottom: 100%;
-  padding: 0 0.4em;
+  padding: 0 min(0.4em, 8.5cqw - 1.7em);
   border-radius: 0.25rem;
   background: color-mix(in oklab, var(--color) 78%, black);
   color: white;
-  font-size: min(0.85rem, 4cqw);
+  font-size: clamp(0.63rem, 4cqw, 0.85rem);
   line-height: 1.08rem;
   translate: -50%;
 }

@@ -51,6 +51,11 @@ b { font-size: 0.8em }
 
 .tight { display: none }
 
+/* Here the apprentice is below the passengers, and may need a second line. */
+@media (44rem < width <= 56rem) {
+  .passenger :global(svg) { max-height: max(6rem, 50dvh - 13rem) }
+}
+
 /* On a phone, everyone fits in one row above the easel. */
 @media (max-width: 44rem) {
   .passengers { gap: 0.25rem }

@@ -15,6 +15,16 @@ test "on a small phone, the portrait, the ruler and the button are on the screen
   }
 }
 
+test "a screen with room keeps the legend beside the passengers, and a short one puts it below" {
+  set_time_limit(120s)
+  tab = begin()
+  for (width, height, has_room) in [(360, 680, true), (1024, 600, true), (360, 640, false)] {
+    tab.resize(width, height)
+    ship = tab.bounding_box(css(".passengers ul"))
+    expect (tab.bounding_box(css(".legend")).y < ship.y + ship.height + 20.0) == has_room
+  }
+}
+
 test "a device with only a touch screen isn't told to hold Space" {
   set_time_limit(120s)
   expect begin().texts(css(".hint")) == ["Or hold Space. A quick tap leaves a feature as it is."]

@@ -1,4 +1,9 @@
+/* The gauge is as tall as the portrait's most crowded feature needs, so the button never moves
+   between strokes. The canvas gives up the room. */
 .studio {
+  --pin-row-height: 1.15rem;
+  --gauge-height: calc(1.95rem + max(var(--pin-rows), 3) * var(--pin-row-height));
+  --free-height: calc(100dvh - var(--gauge-height));
   display: grid;
   grid-template-columns: minmax(16rem, 19.5rem) minmax(20rem, 1fr) minmax(23rem, 26rem);
   align-items: center;
@@ -7,17 +12,7 @@
 
 .desk { display: grid; gap: 1rem }
 
-/* The gauge is as tall as the portrait's most crowded feature needs, so the button never moves
-   between strokes. The canvas gives up the room. */
-.easel {
-  --pin-row-height: 1.15rem;
-  --gauge-height: calc(1.95rem + max(var(--pin-rows), 3) * var(--pin-row-height));
-  --free-height: calc(100dvh - var(--gauge-height));
-  display: grid;
-  justify-items: center;
-  gap: 0.5rem;
-}
-
+.easel { display: grid; justify-items: center; gap: 0.5rem }
 figure { display: grid; justify-items: center }
 
 .canvas {
@@ -38,6 +33,10 @@ figcaption { z-index: 1; min-width: 11rem; margin-top: -1.1rem; font-size: 1.15r
 .controls { display: grid; align-content: start; min-height: calc(var(--gauge-height) + 5.7rem); gap: 0.4rem; width: min(100%, 28rem) }
 #brush { touch-action: none; user-select: none; -webkit-user-select: none; -webkit-touch-callout: none }
 .hint { margin-top: 0.25rem; color: var(--faint); font-size: 0.88rem; text-align: center }
+
+@media (any-pointer: coarse) and (any-hover: none) {
+  .keys { display: none }
+}
 
 @media (prefers-reduced-motion: no-preference) {
   .busy .wrist { animation: dab 0.14s ease-in-out infinite alternate }
@@ -73,4 +72,91 @@ figcaption { z-index: 1; min-width: 11rem; margin-top: -1.1rem; font-size: 1.15r
   figcaption { min-width: 9rem; margin-top: -0.7rem; font-size: 1rem }
   .easel { gap: 0.3rem }
   .controls { min-height: 0 }
+}
+
+/* These are the screens that are too short for the layouts above, with the fullest ship, the tallest
+   gauge and the longest remark. test/fitting.mjs tries their edges. All that a painter needs goes on
+   one grid that fits the screen, and the hint, the legend and the letter go below. */
+@media
+  (width <= 44rem) and (height <= 43.8rem) and (height <= calc(33.6rem + 39vw)),
+  (width <= 56rem) and (height <= 37.8rem),
+  (68rem < width < 70rem) and (height <= 40.7rem),
+  (68rem < width < 73rem) and (height <= 38.1rem),
+  (height <= 36.8rem) {
+  .studio {
+    --pin-row-height: 1rem;
+    --gauge-height: calc(1.6rem + max(var(--pin-rows), 3) * var(--pin-row-height));
+    --free-height: calc(100dvh - var(--masthead-height) - var(--gauge-height));
+    --canvas-width: clamp(8.5rem, (100dvh - var(--masthead-height) - 4.9rem) * 0.824, 36vw);
+    --face-height: clamp(3.9rem, var(--free-height) - 9.3rem, 11rem);
+    grid-template:
+      "canvas passengers" 1fr
+      "canvas request"
+      "canvas gauge"
+      "apprentice button" 2.8rem
+      "hint hint"
+      "legend legend"
+      "letter letter"
+      / max(13rem, var(--canvas-width)) minmax(0, 44rem);
+    justify-content: center;
+    align-self: start;
+    gap: 0.25rem 0.8rem;
+  }
+
+  .desk, .easel, .controls, .studio :global(.passengers) { display: contents }
+  figure { grid-area: canvas }
+  .canvas { width: var(--canvas-width) }
+  figcaption { min-width: 8.5rem; margin-top: -0.7rem; padding: 0 0.3rem; font-size: 0.92rem; white-space: nowrap }
+  .request { display: block; grid-area: request; overflow: hidden; font-size: 0.85rem; text-overflow: ellipsis; white-space: nowrap }
+  .request i { display: inline; font-size: inherit }
+  .done, .studio :global(.gauge) { grid-area: gauge }
+  .studio :global(.pin span) { font-size: min(0.85rem, 4.4cqw); line-height: 0.95rem }
+  button.grand { grid-area: button; min-height: 2.8rem; padding: 0 0.5rem; font-size: 1.1rem }
+  .hint { grid-area: hint; margin-top: 0.5rem }
+  .studio :global(.legend) { grid-area: legend }
+  .studio :global(.letter) { grid-area: letter; justify-self: center; max-width: 24rem; margin: 0.8rem 0.4rem }
+
+  .studio :global(.apprentice) {
+    display: grid;
+    grid-area: apprentice;
+    place-items: center;
+    align-self: stretch;
+    min-height: 0;
+    padding: 0 0.4rem;
+    line-height: 1.1;
+    text-align: center;
+  }
+
+  .studio :global(.apprentice p) { font-size: 0.88rem }
+  .studio :global(.apprentice small), .studio :global(.roomy) { display: none }
+
+  /* Everyone is in one row, with the short names. */
+  .studio :global(.passengers h2) { position: absolute; clip-path: inset(50%) }
+  .studio :global(.passengers ul) { container-type: inline-size; grid-area: passengers; flex-wrap: nowrap; gap: 2px; padding: 0 }
+  .studio :global(.passengers .passenger) { width: max(4.2rem, var(--face-height) * 0.73); font-size: min(0.92rem, 3.8cqw) }
+  .studio :global(.passenger svg) { max-height: var(--face-height) }
+  .studio :global(.passenger h3), .studio :global(.passenger p) { padding: 0; font-size: min(1em, 0.85rem); line-height: 1.2 }
+  .studio :global(.passenger .quirk) { padding-inline: 0.1rem 0; font-size: inherit; line-height: inherit }
+  .studio :global(.tight) { display: inline }
+
+  @media (width < 41rem) and (orientation: portrait) {
+    .studio {
+      --canvas-width: clamp(8.5rem, (var(--free-height) - var(--face-height) - 9.4rem) * 0.824, 58vw);
+      --face-height: min(5.8rem, 22vw);
+      grid-template:
+        "passengers passengers"
+        "canvas request" 1fr
+        "canvas apprentice" 6rem
+        "gauge gauge"
+        "button button" 2.8rem
+        "hint hint"
+        "legend legend"
+        "letter letter"
+        / var(--canvas-width) minmax(0, 1fr);
+      column-gap: 0.5rem;
+    }
+
+    .request { white-space: normal }
+    .request i { display: block; font-size: 1rem }
+  }
 }

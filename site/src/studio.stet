@@ -12,12 +12,12 @@ import ./reading { pin_row_count }
 import ./words
 
 pub view Studio() {
-  <div class="studio">
+  <div class="studio" style.--pin-rows={pin_row_count(game.commission)}>
     <div class="desk">
       <Letter commission={game.commission} people={game.people}/>
       <Apprentice commission={game.commission} people={game.people}/>
     </div>
-    <section class="easel" aria-label="The easel" style.--pin-rows={pin_row_count(game.commission)}>
+    <section class="easel" aria-label="The easel">
       <Canvas/>
       <div class="controls">
         if game.commission.portrait.current() is some(feature) {
@@ -96,7 +96,10 @@ view BrushButton(feature: Feature) {
       "Perfection! Now let go"
     }
   </button>
-  <p class="hint">"Or hold Space. A quick tap leaves a feature as it is."</p>
+  <p class="hint">
+    <span class="keys">"Or hold Space. "</span>
+    "A quick tap leaves a feature as it is."
+  </p>
 }
 
 // While another of a mouse's buttons is down, the main one's release is reported only as a move.
