@@ -82,6 +82,20 @@ test "a phone has the same names and marks, in fewer words" {
   }
 }
 
+// The mouth ends at 100, which is 18 past the cook's pin.
+test "the legend warns that a ▲ goes on helping a passenger past their pin, and so it does" {
+  tab = begin()
+  expect tab.texts(css(".legend span")) == [
+    "▲ Every touch of this helps their chances, even past their pin.",
+    "▽ Every touch of this hurts their chances.",
+  ]
+
+  deliver(tab, [0, 0, 0, 0, 57, 0])
+  expect tab.texts(css(".doubts")) == ["3,249", "8,504", "2,058"]
+  expect tab.is_visible("Queen Hildegund marries the cook!")
+  expect tab.is_visible("You lose your fee of 82 crowns.")
+}
+
 // The page deals in JavaScript and the test doesn't, so this also shows that the two agree.
 test "everyone who sails is drawn with their own name and face, in other seasons too" {
   set_time_limit(120s)
