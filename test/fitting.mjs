@@ -7,8 +7,8 @@ import { until, withBrowser } from "./chromium.mjs"
 const phones = [[320, 550], [375, 553], [360, 640], [660, 360], [667, 375], [844, 390]]
 
 // Many of these are at the edge of a layout.
-const widths = [320, 360, 414, 551, 655, 660, 704, 705, 896, 897, 1088, 1089, 1120, 1168, 1920]
-const heights = [360, 480, 481, 550, 589, 605, 610, 652, 663, 679, 701, 760, 1000]
+const widths = [320, 360, 393, 414, 551, 655, 660, 704, 705, 896, 897, 1088, 1089, 1120, 1168, 1920]
+const heights = [360, 480, 481, 550, 589, 605, 610, 652, 662, 678, 691, 701, 760, 1000]
 const screens = widths
   .flatMap(width => heights.map(height => [width, height]))
   .filter(([width, height]) => height >= 550 || width >= 660)

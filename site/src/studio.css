@@ -78,7 +78,10 @@ figcaption { z-index: 1; min-width: 11rem; margin-top: -1.1rem; font-size: 1.15r
    gauge and the longest remark. test/fitting.mjs tries their edges. All that a painter needs goes on
    one grid that fits the screen, and the hint, the legend and the letter go below. */
 @media
-  (width <= 44rem) and (height <= 43.8rem) and (height <= calc(33.6rem + 39vw)),
+  (width <= 44rem) and (height <= 41.35rem),
+  (20rem < width <= 44rem) and (height <= 42.35rem),
+  (22.5rem < width <= 44rem) and (height <= 43.15rem),
+  (24.6rem < width <= 44rem) and (height <= 43.8rem),
   (width <= 56rem) and (height <= 37.8rem),
   (68rem < width < 70rem) and (height <= 40.7rem),
   (68rem < width < 73rem) and (height <= 38.1rem),
