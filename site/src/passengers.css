@@ -65,7 +65,7 @@ b { font-size: 0.8em }
   h3 { padding: 0; font-size: min(0.8rem, 3.3vw) }
   .passenger p { padding: 0.1rem 0 }
   .quirk { padding-inline: 0.15rem; font-size: min(0.8rem, 3.2vw); line-height: 1.2 }
-  .legend { font-size: 0.8rem; line-height: 1.2 }
+  .legend { font-size: min(0.8rem, 3.6vw); line-height: 1.2 }
   .roomy { display: none }
   .tight { display: inline }
 }

@@ -31,8 +31,10 @@ pub view Passengers(commission: Commission, people: People) {
       }
     </ul>
     <p class="legend">
-      <span><b class="threat">"▲"</b>" Flatter this, and the portrait grows like them."</span>
-      <span><b class="refuge">"▽"</b>" Flatter this, and it grows less like them."</span>
+      <span>
+        <b class="threat">"▲"</b>" Every touch of this helps their chances, even past their pin."
+      </span>
+      <span><b class="refuge">"▽"</b>" Every touch of this hurts their chances."</span>
     </p>
   </section>
 }
