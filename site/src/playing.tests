@@ -11,12 +11,20 @@ import test_tabs { BrowserTab, css, open_blank_tab, wait }
 
 pub const brush = css("#brush")
 
-// The sound is off, since it would move every test to Chromium, which is slower.
-pub fn begin(seed: Int = 1, browser: Str = "tab") -> BrowserTab {
+// Stops at the moment that the studio appears. The sound is off, since it would move every test to
+// Chromium, which is slower.
+pub fn enter_studio(seed: Int = 1, browser: Str = "tab") -> BrowserTab {
   tab = open_blank_tab(browser: browser)
   tab.store(:local, "sound", "false")
   tab.visit("/?season={seed}")
-  go_on(tab)
+  wait(1s)
+  tab.press("enter")
+  tab
+}
+
+pub fn begin(seed: Int = 1, browser: Str = "tab") -> BrowserTab {
+  tab = enter_studio(seed: seed, browser: browser)
+  wait(1s)
   tab
 }
 

@@ -1,0 +1,93 @@
+import test_tabs { BrowserTab, css, open_tab, wait }
+import ./playing { begin, brush, deliver, enter_studio, gains }
+
+with test_tabs
+
+type Holder = key | mouse | finger
+
+fn press(tab: BrowserTab, holder: Holder) {
+  match holder {
+    :key => tab.key_down("space")
+    :mouse => {
+      tab.hover(brush)
+      tab.pointer_down()
+    }
+    :finger => tab.finger_down(brush, 20.0, 20.0)
+  }
+}
+
+fn let_go(tab: BrowserTab, holder: Holder) {
+  match holder {
+    :key => tab.key_up("space")
+    :mouse => tab.pointer_up()
+    :finger => tab.finger_up()
+  }
+}
+
+fn expect_at_rest(tab: BrowserTab, fee: Int, next: Str) {
+  expect tab.texts(css(".plaque")) == ["Fee: {fee} crowns"]
+  expect tab.texts(brush) == ["Hold to flatter the {next}"]
+}
+
+test "a hold that begins in the first 400 ms paints from 600 ms" {
+  set_time_limit(120s)
+  holder = each(Holder.key, Holder.mouse, Holder.finger)
+  tab = enter_studio()
+  wait(100ms)
+  press(tab, holder)
+  wait(499ms)
+  expect gains(tab) == ["+0"]
+  wait(2ms)
+  expect gains(tab) == ["+1"]
+  wait(474ms)
+  let_go(tab, holder)
+  wait(1s)
+  expect gains(tab) == ["+10", "+0"]
+  expect_at_rest(tab, 35, "eyes")
+}
+
+test "an early press that's let go before 600 ms spends no feature" {
+  set_time_limit(120s)
+  holder = each(Holder.key, Holder.mouse, Holder.finger)
+  tab = enter_studio()
+  wait(350ms)
+  press(tab, holder)
+  wait(200ms)
+  let_go(tab, holder)
+  wait(1s)
+  expect_at_rest(tab, 25, "brow")
+}
+
+test "nor does one during which the page is left" {
+  tab = enter_studio()
+  tab.key_down("space")
+  wait(each(100ms, 550ms))
+  tab.hide()
+  tab.show()
+  wait(1s)
+  tab.key_up("space")
+  expect_at_rest(tab, 25, "brow")
+}
+
+test "a key that was already down on the last screen does nothing" {
+  tab = open_tab("/?season=1")
+  tab.key_down("enter")
+  for _ in 0..10 {
+    wait(100ms)
+    tab.key_repeat("enter")
+  }
+
+  tab.key_up("enter")
+  wait(1s)
+  expect_at_rest(tab, 25, "brow")
+}
+
+test "an early hold counts in a later commission too" {
+  tab = begin()
+  deliver(tab, [0, 0, 0, 0, 0, 0])
+  tab.press("enter")
+  tab.key_down("space")
+  wait(700ms)
+  tab.key_up("space")
+  expect gains(tab) == ["+6", "+0"]
+}
