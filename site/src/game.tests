@@ -10,9 +10,11 @@ type Hand = space | enter | mouse
 type Step = toggle(Hand) | blink | linger | dwell | look_away
 type Steps = List<Step> where it.size <= 24
 
-// The README's account of holding and letting go, for the first commission of season 1.
+// The README's account of holding and letting go, from the moment that season 1's studio appears.
 type Model {
+  screen_ms: Int = 0,
   down: Set<Hand> = Set(),
+  early: List<Hand> = [],
   holder: Hand? = none,
   held_ms: Int = 0,
   fixed: List<Int> = [],
@@ -35,13 +37,27 @@ fn Model.let_go(edit self) {
 fn Model.toggle(edit self, hand: Hand) {
   if @down.has(hand) {
     _ = @down.swap_remove(hand)
+    @early.retain(other => other != hand)
     if @holder == hand { @let_go() }
   } else {
     _ = @down.add(hand)
-    if @holder is none {
+    if @screen_ms < 400 {
+      @early.push(hand)
+    } else if @holder is none and @early.is_empty() {
       @holder = hand
       @held_ms = 0
     }
+  }
+}
+
+// An early press that lasts until 600 ms is as good as one that was made at 400 ms.
+fn Model.pass(edit self, ms: Int) {
+  @screen_ms += ms
+  @held_ms += ms
+  if @screen_ms >= 600 and not @early.is_empty() {
+    @holder = @early[0]
+    @held_ms = @screen_ms - 400
+    @early.clear()
   }
 }
 
@@ -55,7 +71,7 @@ fn move(tab: BrowserTab, hand: Hand, is_down: Bool, has_real_mouse: Bool) {
 }
 
 fn compare_with_model(steps: [Step], has_real_mouse: Bool) {
-  tab = play.begin()
+  tab = play.enter_studio()
   tab.hover(brush)
   var model = Model {}
   for step in steps {
@@ -66,6 +82,7 @@ fn compare_with_model(steps: [Step], has_real_mouse: Bool) {
       }
       :look_away => {
         model.let_go()
+        model.early.clear()
         tab.hide()
         tab.show()
       }
@@ -77,7 +94,7 @@ fn compare_with_model(steps: [Step], has_real_mouse: Bool) {
           else => 3001
         }
 
-        model.held_ms += ms
+        model.pass(ms)
         wait(Duration.from_ms(ms))
       }
     }
