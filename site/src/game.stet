@@ -23,7 +23,7 @@ tested claim invited_seed() is none or invited_seed() == @season.seed
 
 fn random_seed() -> Seed { 1 + Random.below(999_999) }
 
-// For a moment after a screen appears, it takes no presses. Otherwise a double click could skip a
+// For a moment after a screen appears, it acts on no presses. Otherwise a double click could skip a
 // wedding, or spend the first feature of the next portrait.
 action settle() {
   restart if running
@@ -85,9 +85,14 @@ pub type Grip = pointer(id: Int) | key(code: Text)
 
 pub var grip: Grip? = none
 
+// The presses that came while the screen was settling, and are still down, oldest first.
+var early_grips: List<Grip> = []
+
+live is_pressed = @grip is not none or not @early_grips.is_empty()
+
 // The brush moves only while it's held, and is held only while there's a feature to paint.
 tested claim not flatter.running or @grip is not none
-tested claim @grip is none or @can_paint
+tested claim not @is_pressed or @can_paint
 
 // A press that is shorter than this leaves the feature as it is.
 const hesitation = 200ms
@@ -96,19 +101,36 @@ const hesitation = 200ms
 live pace = 50ms - 5ms * @season.index
 
 pub fn press(by: Grip) {
-  if @grip is not none or settle.running or not @can_paint { return }
-  @grip = by
-  flatter()
+  if not @can_paint { return }
+  if settle.running {
+    @early_grips.push(by)
+  } else if not @is_pressed {
+    @grip = by
+    flatter(hesitation)
+  }
+}
+
+// An early press may be the second half of a double click, so it takes the brush only if it's still
+// down when its first touch is due.
+task heed_early_press {
+  run while not @early_grips.is_empty()
+
+  await until not settle.running
+  await sleep(hesitation)
+  @grip = @early_grips.first()
+  @early_grips.clear()
+  flatter(0ms)
 }
 
 pub fn release(by: Grip) {
+  @early_grips.retain(early => early != by)
   if @grip == by { end_stroke() }
 }
 
-action flatter() {
+action flatter(delay: Duration) {
   restart if running
 
-  await sleep(hesitation)
+  await sleep(delay)
   var touches = 0
   while @commission.portrait.can_flatter() {
     @season.touch()
@@ -131,6 +153,7 @@ fn end_stroke() {
 task end_stroke_on_leaving {
   loop {
     await Window.wait_for(["blur", "visibilitychange"])
+    @early_grips.clear()
     end_stroke()
   }
 }
