@@ -91,3 +91,24 @@ test "an early hold counts in a later commission too" {
   tab.key_up("space")
   expect gains(tab) == ["+6", "+0"]
 }
+
+fn click_twice(tab: BrowserTab, apart: Duration) {
+  tab.fire_event(brush, "click")
+  wait(apart)
+  tab.fire_event(brush, "click")
+}
+
+test "a bare click takes up the brush and the next lets it go, but a mouse's own click doesn't" {
+  set_time_limit(120s)
+  tab = begin()
+  click_twice(tab, 425ms)
+  expect gains(tab) == ["+5", "+0"]
+  click_twice(tab, 100ms)
+  expect gains(tab) == ["+5", "+0", "+0"]
+  press(tab, :mouse)
+  wait(325ms)
+  let_go(tab, :mouse)
+  wait(2s)
+  expect gains(tab) == ["+5", "+0", "+3", "+0"]
+  expect_at_rest(tab, 33, "ears")
+}
