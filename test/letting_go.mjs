@@ -1,6 +1,7 @@
 #!/usr/bin/env node
-// A stroke ends when whatever began it is let go, no matter what else is held down. A page test has
-// only one mouse button and one name for each key, so this drives the built site in Chromium.
+// A stroke ends when whatever began it is let go, no matter what else is held down, and the click
+// that a browser adds never starts another. A page test has only one mouse button, one name for each
+// key and one kind of bare click, so this drives the built site in Chromium.
 import assert from "node:assert/strict"
 import { isDeepStrictEqual } from "node:util"
 import { withBrowser } from "./chromium.mjs"
@@ -17,6 +18,13 @@ const keyNames = {
   KeyA: held => (held.has("AltLeft") ? "å" : "a"),
 }
 
+// Software's clicks differ in the count that they give. One is sent for a press, and one to let go.
+const bareClicks = {
+  click: `document.querySelector("#brush").click()`,
+  countedClick: `document.querySelector("#brush")
+    .dispatchEvent(new MouseEvent("click", { bubbles: true, detail: 1 }))`,
+}
+
 const brushBox = `document.querySelector("#brush").getBoundingClientRect().toJSON()`
 
 // Returns a function that presses a button or a key, or lets it go if it's down. The mouse is over
@@ -28,21 +36,25 @@ async function handsOn(tab) {
     const isDown = !held.delete(input)
     if (isDown) held.add(input)
     const modifiers = held.has("AltLeft") ? 1 : 0
-    if (input in mouseButtons) {
+    if (input in bareClicks) {
+      await tab.run(bareClicks[input])
+    } else if (input in mouseButtons) {
       const type = isDown ? "mousePressed" : "mouseReleased"
       const buttons = [...held].reduce((bits, name) => bits | (mouseButtons[name] ?? 0), 0)
-      const event = { type, button: input, buttons, modifiers, x: x + 20, y: y + 20 }
-      await tab.call("Input.dispatchMouseEvent", event)
+      const event = { type, button: input, buttons, modifiers, clickCount: 1 }
+      await tab.call("Input.dispatchMouseEvent", { ...event, x: x + 20, y: y + 20 })
     } else {
       const type = isDown ? "keyDown" : "keyUp"
-      const event = { type, code: input, key: keyNames[input](held), modifiers }
+      const key = keyNames[input](held)
+      const text = key === "Enter" ? "\r" : key.length === 1 ? key : ""
+      const event = { type, code: input, key, text: isDown ? text : "", modifiers }
       await tab.call("Input.dispatchKeyEvent", event)
     }
     await tab.run("new Promise(requestAnimationFrame)")
   }
 }
 
-const holders = ["left", "Space", "Enter", "NumpadEnter"]
+const holders = ["left", "Space", "Enter", "NumpadEnter", ...Object.keys(bareClicks)]
 const inputs = [...Object.keys(mouseButtons), ...Object.keys(keyNames)]
 
 // Each holder is joined by each other input, which is let go either before it or after it.
@@ -51,6 +63,11 @@ const strokes = holders.flatMap(holder =>
     .filter(other => other !== holder)
     .flatMap(other => [[holder, other, other, holder], [holder, other, holder, other]]),
 )
+
+// A bare click does nothing while something else holds the brush.
+for (const holder of holders.filter(holder => !(holder in bareClicks))) {
+  for (const click of Object.keys(bareClicks)) strokes.push([holder, click, holder])
+}
 
 // The last feature is left out, since the button goes once that's painted.
 const strokesPerPortrait = 5

@@ -4,9 +4,9 @@ import ./playing as play { brush, gains, time_for }
 
 with test_tabs
 
-type Hand = space | enter | mouse
+type Hand = space | enter | mouse | software
 
-// A hand that is up goes down, and one that is down comes up.
+// A hand that is up goes down, and one that is down comes up. Software just sends a click.
 type Step = toggle(Hand) | blink | linger | dwell | look_away
 type Steps = List<Step> where it.size <= 24
 
@@ -28,6 +28,12 @@ fn Model.touches(self) -> Int {
   min(1 + (@held_ms - 200) / 50, room[@fixed.size])
 }
 
+fn Model.take_up(edit self, hand: Hand) {
+  if @holder is not none or not @early.is_empty() { return }
+  @holder = hand
+  @held_ms = 0
+}
+
 fn Model.let_go(edit self) {
   if @holder is none { return }
   @fixed.push(@touches())
@@ -35,18 +41,15 @@ fn Model.let_go(edit self) {
 }
 
 fn Model.toggle(edit self, hand: Hand) {
-  if @down.has(hand) {
+  if hand == :software {
+    if @holder == hand { @let_go() } else if @screen_ms >= 400 { @take_up(hand) }
+  } else if @down.has(hand) {
     _ = @down.swap_remove(hand)
     @early.retain(other => other != hand)
     if @holder == hand { @let_go() }
   } else {
     _ = @down.add(hand)
-    if @screen_ms < 400 {
-      @early.push(hand)
-    } else if @holder is none and @early.is_empty() {
-      @holder = hand
-      @held_ms = 0
-    }
+    if @screen_ms < 400 { @early.push(hand) } else { @take_up(hand) }
   }
 }
 
@@ -66,6 +69,7 @@ fn move(tab: BrowserTab, hand: Hand, is_down: Bool, has_real_mouse: Bool) {
   match hand {
     :mouse if has_real_mouse => if is_down { tab.pointer_down() } else { tab.pointer_up() }
     :mouse => tab.fire_event(brush, if is_down { "pointerdown" } else { "pointerup" })
+    :software => tab.fire_event(brush, "click")
     else => if is_down { tab.key_down(hand.name) } else { tab.key_up(hand.name) }
   }
 }
@@ -107,7 +111,7 @@ fn compare_with_model(steps: [Step], has_real_mouse: Bool) {
   }
 }
 
-test "two keys and the mouse, in any order, paint what a plain model does" (steps: Steps) {
+test "keys, the mouse and bare clicks, in any order, paint what a plain model does" (steps: Steps) {
   set_time_limit(120s)
   compare_with_model(steps, false)
 }
@@ -115,7 +119,8 @@ test "two keys and the mouse, in any order, paint what a plain model does" (step
 test "so they do with a real mouse" {
   set_time_limit(120s)
   kinds: List<Step> = [
-    :toggle(:space), :toggle(:enter), :toggle(:mouse), :blink, :linger, :dwell, :look_away,
+    :toggle(:space), :toggle(:enter), :toggle(:mouse), :toggle(:software), :blink, :linger, :dwell,
+    :look_away,
   ]
   var rng = random.new(each(0..8))
   compare_with_model(List.filled_by(24, _ => kinds[rng.below(kinds.size)]), true)
