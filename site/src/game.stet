@@ -81,7 +81,7 @@ task sail {
 // Whatever is holding the brush down. Only the same thing can let it go, so a second finger or a
 // stray key doesn't end a stroke. A key is known by its code, since its name can change while it's
 // down.
-pub type Grip = pointer(id: Int) | key(code: Text)
+pub type Grip = pointer(id: Int) | key(code: Text) | bare_click
 
 pub var grip: Grip? = none
 
@@ -125,6 +125,12 @@ task heed_early_press {
 pub fn release(by: Grip) {
   @early_grips.retain(early => early != by)
   if @grip == by { end_stroke() }
+}
+
+// Some software sends a click with no press or release. One takes up the brush, and the next lets
+// it go.
+pub fn toggle_brush() {
+  if @grip == :bare_click { release(:bare_click) } else if not settle.running { press(:bare_click) }
 }
 
 action flatter(delay: Duration) {

@@ -68,7 +68,11 @@ fn Model.pass(edit self, ms: Int) {
 fn move(tab: BrowserTab, hand: Hand, is_down: Bool, has_real_mouse: Bool) {
   match hand {
     :mouse if has_real_mouse => if is_down { tab.pointer_down() } else { tab.pointer_up() }
-    :mouse => tab.fire_event(brush, if is_down { "pointerdown" } else { "pointerup" })
+    :mouse if is_down => tab.fire_event(brush, "pointerdown")
+    :mouse => {
+      tab.fire_event(brush, "pointerup")
+      if tab.is_visible(brush) { tab.fire_event(brush, "click") }
+    }
     :software => tab.fire_event(brush, "click")
     else => if is_down { tab.key_down(hand.name) } else { tab.key_up(hand.name) }
   }

@@ -75,6 +75,14 @@ view Paintbrush() {
 }
 
 view BrushButton(feature: Feature) {
+  // The click that a browser adds comes straight after a pointerup, or after the mouseup that a
+  // phone may send later. A click's count is no guide, since software may give any.
+  action expect_added_click() {
+    restart if running
+
+    await sleep(50ms)
+  }
+
   <button
     id="brush"
     class="grand"
@@ -83,10 +91,19 @@ view BrushButton(feature: Feature) {
     on.pointerdown={if event.button == 0 { game.press(:pointer(event.id)) }}
     // With a handler for moves, the button hears the release even if the pointer has slid off it.
     on.pointermove={if has_let_go(event) { game.release(:pointer(event.id)) }}
-    on.pointerup={game.release(:pointer(event.id))}
+    on.pointerup={
+      game.release(:pointer(event.id))
+      if event.button == 0 { expect_added_click() }
+    }
     on.pointercancel={game.release(:pointer(event.id))}
     on.contextmenu.prevent={}
     on.keydown={if event.key is " " | "Enter" { hold_key(event) }}
+    // A browser may add a click as Space comes up.
+    on.keyup={if event.code == "Space" { event.prevent_default() }}
+    on.mouseup={if event.button == 0 { expect_added_click() }}
+    on.click={
+      if expect_added_click.running { expect_added_click.stop() } else { game.toggle_brush() }
+    }
   >
     if game.grip is none {
       "Hold to flatter the {feature.name}"
