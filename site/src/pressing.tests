@@ -112,3 +112,24 @@ test "a bare click takes up the brush and the next lets it go, but a mouse's own
   expect gains(tab) == ["+5", "+0", "+3", "+0"]
   expect_at_rest(tab, 33, "ears")
 }
+
+test "Ctrl+Space starts no stroke, but Space still ends its own while Ctrl is down" {
+  tab = begin()
+  expect tab.is_focused(brush)
+  tab.key_down("ctrl")
+  tab.key_down("space")
+  wait(1s)
+  tab.key_up("space")
+  tab.key_up("ctrl")
+  wait(1s)
+  expect_at_rest(tab, 25, "brow")
+
+  tab.key_down("space")
+  wait(100ms)
+  tab.key_down("ctrl")
+  wait(325ms)
+  tab.key_up("space")
+  wait(1s)
+  expect gains(tab) == ["+5", "+0"]
+  expect_at_rest(tab, 30, "eyes")
+}
