@@ -72,19 +72,25 @@ for (const holder of holders.filter(holder => !(holder in bareClicks))) {
 // The last feature is left out, since the button goes once that's painted.
 const strokesPerPortrait = 5
 
+// The page's margins are outside <main>, and a right click there reaches only <html>.
 const brushState = `({
   isHeld: document.querySelector("#brush").classList.contains("held"),
+  opensMenu: ["#brush", ".canvas", ".letter", "html"].map(selector =>
+    document.querySelector(selector)
+      .dispatchEvent(new MouseEvent("contextmenu", { bubbles: true, cancelable: true }))),
   paintedCount: document.querySelectorAll(".letter .painted").length,
 })`
 
 // The brush is held until its holder comes up, and at that moment exactly one feature is fixed.
+// Until then the right-click menu, which may swallow the release, opens nowhere.
 async function isPaintedRightly(tab, toggle, stroke, earlierCount) {
   const releasedAt = stroke.lastIndexOf(stroke[0])
   let isRight = true
   for (const [step, input] of stroke.entries()) {
     await toggle(input)
     const isHeld = step < releasedAt
-    const expected = { isHeld, paintedCount: earlierCount + (isHeld ? 0 : 1) }
+    const opensMenu = [false, !isHeld, !isHeld, !isHeld]
+    const expected = { isHeld, opensMenu, paintedCount: earlierCount + (isHeld ? 0 : 1) }
     isRight &&= isDeepStrictEqual(await tab.run(brushState), expected)
   }
   return isRight

@@ -5,9 +5,10 @@ import ./playing as play { brush, gains, time_for }
 with test_tabs
 
 type Hand = space | enter | mouse | software
+type Modifier = ctrl | alt | meta
 
 // A hand that is up goes down, and one that is down comes up. Software just sends a click.
-type Step = toggle(Hand) | blink | linger | dwell | look_away
+type Step = toggle(Hand) | toggle_with(Modifier, Hand) | blink | linger | dwell | look_away
 type Steps = List<Step> where it.size <= 24
 
 // The README's account of holding and letting go, from the moment that season 1's studio appears.
@@ -40,7 +41,7 @@ fn Model.let_go(edit self) {
   @holder = none
 }
 
-fn Model.toggle(edit self, hand: Hand) {
+fn Model.toggle(edit self, hand: Hand, is_modified: Bool) {
   if hand == :software {
     if @holder == hand { @let_go() } else if @screen_ms >= 400 { @take_up(hand) }
   } else if @down.has(hand) {
@@ -49,6 +50,7 @@ fn Model.toggle(edit self, hand: Hand) {
     if @holder == hand { @let_go() }
   } else {
     _ = @down.add(hand)
+    if is_modified and hand != :mouse { return }
     if @screen_ms < 400 { @early.push(hand) } else { @take_up(hand) }
   }
 }
@@ -85,8 +87,14 @@ fn compare_with_model(steps: [Step], has_real_mouse: Bool) {
   for step in steps {
     match step {
       :toggle(hand) => {
-        model.toggle(hand)
+        model.toggle(hand, false)
         move(tab, hand, model.down.has(hand), has_real_mouse)
+      }
+      :toggle_with(modifier, hand) => {
+        model.toggle(hand, true)
+        tab.key_down(modifier.name)
+        move(tab, hand, model.down.has(hand), has_real_mouse)
+        tab.key_up(modifier.name)
       }
       :look_away => {
         model.let_go()
@@ -123,8 +131,8 @@ test "keys, the mouse and bare clicks, in any order, paint what a plain model do
 test "so they do with a real mouse" {
   set_time_limit(120s)
   kinds: List<Step> = [
-    :toggle(:space), :toggle(:enter), :toggle(:mouse), :toggle(:software), :blink, :linger, :dwell,
-    :look_away,
+    :toggle(:space), :toggle(:enter), :toggle(:mouse), :toggle(:software),
+    :toggle_with(:ctrl, :space), :toggle_with(:alt, :enter), :blink, :linger, :dwell, :look_away,
   ]
   var rng = random.new(each(0..8))
   compare_with_model(List.filled_by(24, _ => kinds[rng.below(kinds.size)]), true)
