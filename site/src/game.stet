@@ -1,4 +1,5 @@
 // The season that is being played.
+import browser
 import router
 import storage
 import ./face { feature_count }
@@ -162,4 +163,9 @@ task end_stroke_on_leaving {
     @early_grips.clear()
     end_stroke()
   }
+}
+
+// The right-click menu may swallow a release, wherever it opens.
+task keep_menu_shut {
+  window.on_contextmenu(event => if @is_pressed { event.prevent_default() })
 }

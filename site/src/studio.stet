@@ -126,8 +126,9 @@ fn has_let_go(move: PointerEvent) -> Bool {
   (mouse.buttons & 1) == 0
 }
 
-// A key that was already down on the last screen only repeats, and mustn't start a stroke.
+// A key that was already down on the last screen only repeats, and mustn't start a stroke. Nor must
+// a shortcut.
 pub fn hold_key(event: KeyEvent) {
   event.prevent_default()
-  if not event.repeat { game.press(:key(event.code)) }
+  if not (event.repeat or event.ctrl or event.alt or event.meta) { game.press(:key(event.code)) }
 }
