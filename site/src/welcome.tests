@@ -1,5 +1,7 @@
-import test_tabs { open_tab }
+import test_tabs { css, open_tab }
+import ./measuring { drawn_face }
 import ./playing { gains, go_on, paint }
+import ./season { Season, Seed }
 
 with test_tabs
 
@@ -16,4 +18,33 @@ test "a damaged link says so, and a season can still be played" {
 test "a good link doesn't, and nor does the plain address" {
   tab = open_tab(each("/?season=1", "/?season=999999", "/"))
   expect tab.is_visible("Take up the brush") and not tab.is_visible(warning)
+}
+
+// What may happen to a link on its way to a friend.
+table Mishap | before: Str         | after: Str             | is_harmless: Bool {
+  untouched  | "season="           | ""                     | true
+  tracked    | "from=chat&season=" | "&utm_source=chat"     | true
+  anchored   | "season="           | "#top"                 | true
+  padded     | "season=00"         | ""                     | true
+  signed     | "season=%2B"        | ""                     | true
+  full_stop  | "season="           | "."                    | false
+  bracket    | "season="           | ")"                    | false
+  joined     | "season="           | "%20Enjoy"             | false
+  half_coded | "season="           | "%E2%8"                | false
+  negative   | "season=-"          | ""                     | false
+  too_long   | "season="           | "00000000000000000000" | false
+  cut_off    | "season&"           | ""                     | false
+}
+
+test "a link either opens the friend's season, or says that it doesn't" (
+  seed: Seed,
+  mishap: Mishap,
+) {
+  set_time_limit(120s)
+  tab = open_tab("/?{mishap.before}{seed}{mishap.after}")
+  expect tab.is_visible(warning) == not mishap.is_harmless
+  if mishap.is_harmless {
+    go_on(tab)
+    expect drawn_face(tab, ".canvas") == Season(seed).commission().ship.sitter()
+  }
 }
