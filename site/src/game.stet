@@ -19,6 +19,8 @@ pub live best_purse = storage.slot("best purse", 0)
 // A link can name a season, as in "?season=12".
 fn invited_seed() -> Seed? { Seed.of(try (try router.query("season")).to_int()) }
 
+pub live is_link_damaged = router.query("season") is not none and invited_seed() is none
+
 // If the address names a season, it's the one that is being played.
 tested claim invited_seed() is none or invited_seed() == @season.seed
 

@@ -20,3 +20,4 @@ ol { display: grid; gap: 0.5rem; margin: 0; padding-left: 1.3rem; color: var(--f
 li { margin: 0 }
 b { color: var(--cream) }
 .best { color: var(--faint); text-align: center }
+.damaged { padding: 0.5rem 0.9rem; border-radius: 0.5rem; background: #6e5010; text-align: center }

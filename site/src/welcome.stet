@@ -39,6 +39,11 @@ pub view Welcome() {
           " The suitor ignores hats and hair, and weds whichever passenger’s features are closest to the picture."
         </li>
       </ol>
+      if game.is_link_damaged {
+        <p class="damaged" role="alert">
+          "That link is damaged, so this is a different season from your friend's."
+        </p>
+      }
       <button class="grand" autofocus on.click={game.begin()}>"Take up the brush"</button>
       if game.best_purse.value > 0 {
         <p class="best">"Your best purse is {game.best_purse.value.with_commas()} crowns."</p>
