@@ -1,30 +1,20 @@
-// The season that is being played.
+// When the season moves: the strokes, the buttons and the voyage.
 import browser
-import router
 import storage
 import ./face { feature_count }
 import ./people { People }
-import ./season { Season, Seed, Stage }
+import ./progress
+import ./season { Stage }
 import ./sound
 
 pub var has_begun = false
-pub var season = Season(invited_seed() else random_seed())
 
+pub live season = progress.season
 pub live commission = @season.commission()
 pub live people = People.of(@season.seed, @season.index)
 pub live is_in_studio = @has_begun and @season.stage == :studio
 pub live can_paint = @is_in_studio and not @commission.portrait.is_finished()
 pub live best_purse = storage.slot("best purse", 0)
-
-// A link can name a season, as in "?season=12".
-fn invited_seed() -> Seed? { Seed.of(try (try router.query("season")).to_int()) }
-
-pub live is_link_damaged = router.query("season") is not none and invited_seed() is none
-
-// If the address names a season, it's the one that is being played.
-tested claim invited_seed() is none or invited_seed() == @season.seed
-
-fn random_seed() -> Seed { 1 + Random.below(999_999) }
 
 // For a moment after a screen appears, it acts on no presses. Otherwise a double click could skip a
 // wedding, or spend the first feature of the next portrait.
@@ -45,7 +35,7 @@ pub fn go_on(from: Stage) {
 }
 
 fn leave(stage: Stage) {
-  @season.leave(stage)
+  progress.leave(stage)
   @compared_count = 0
   settle()
   if @season.stage == :wedding {
@@ -57,10 +47,7 @@ fn leave(stage: Stage) {
 
 pub fn start_new_season() {
   if settle.running { return }
-  @season = Season(random_seed())
-
-  // This drops only the query, since the site may be in any folder.
-  if invited_seed() is not none { router.replace("?") }
+  progress.start_over()
   settle()
 }
 
@@ -142,7 +129,7 @@ action flatter(delay: Duration) {
   await sleep(delay)
   var touches = 0
   while @commission.portrait.can_flatter() {
-    @season.touch()
+    progress.touch()
     touches += 1
     sound.brush(touches)
     await sleep(@pace)
@@ -153,7 +140,7 @@ fn end_stroke() {
   if @grip is none { return }
   flatter.stop()
   @grip = none
-  @season.move_on()
+  progress.move_on()
   sound.lift()
   if @commission.portrait.is_finished() { settle() }
 }

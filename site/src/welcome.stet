@@ -4,6 +4,7 @@ import ./game
 import ./painting { Painting }
 import ./people { People }
 import ./portrait { Portrait }
+import ./progress
 
 const models = People.of(0, 0)
 const truth = Face { brow: 36, eyes: 40, nose: 22, ears: 30, mouth: 58, neck: 26 }
@@ -39,7 +40,7 @@ pub view Welcome() {
           " The suitor ignores hats and hair, and weds whichever passenger’s features are closest to the picture."
         </li>
       </ol>
-      if game.is_link_damaged {
+      if progress.is_link_damaged {
         <p class="damaged" role="alert">
           "That link is damaged, so this is a different season from your friend's."
         </p>
