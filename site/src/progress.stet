@@ -1,6 +1,7 @@
 // Holds the season that is being played. Only this file can change it, so the rest of the page has
 // just these four moves. The first three are methods, which are proved never to go back.
 import router
+import ./face { Feature }
 import ./season { Season, Seed, Stage }
 
 pub var season = Season(invited_seed() else random_seed())
@@ -27,3 +28,32 @@ pub live is_link_damaged = router.query("season") is not none and invited_seed()
 tested claim invited_seed() is none or invited_seed() == @season.seed
 
 fn random_seed() -> Seed { 1 + Random.below(999_999) }
+
+// The season before and after its latest change, whatever code made it.
+var before = @season, after = @season
+
+task watch_season {
+  restart on @season
+
+  @before = @after
+  @after = @season
+}
+
+// No proof covers this file, so tests check that the season only goes forward, until a new one is
+// begun from the gallery.
+tested claim goes_forward(@before, @after)
+  or (@before.stage == :gallery and @after == Season(@after.seed))
+
+fn goes_forward(earlier: Season, later: Season) -> Bool {
+  if later.seed != earlier.seed { return false }
+  if (later.index, Int(later.stage)) < (earlier.index, Int(earlier.stage)) { return false }
+  for index, commission in earlier.commissions {
+    (was, now) = (commission.portrait, later.commissions[index].portrait)
+    for feature in Feature.all {
+      is_kept = now.is_painted(feature) and now.face.level(feature) == was.face.level(feature)
+      if was.is_painted(feature) and not is_kept { return false }
+    }
+  }
+
+  true
+}

@@ -1,4 +1,4 @@
-import test_tabs { css, wait }
+import test_tabs { BrowserTab, css, wait }
 import ./playing { begin, go_on, paint }
 
 with test_tabs
@@ -12,4 +12,36 @@ test "leaving the page during the voyage doesn't turn the ship back" {
   wait(10s)
   expect tab.is_visible("Queen Hildegund marries Prince Fenwick!")
   expect tab.texts(css(".purse")) == ["Purse: 25"]
+}
+
+// These are all the things that the page listens for, apart from its buttons and the brush.
+fn expect_unmoved_by_distractions(tab: BrowserTab) {
+  shown = tab.screen()
+  tab.hide()
+  tab.show()
+  for key in ["escape", "backspace", "left", "ctrl+z"] { tab.press(key) }
+  tab.right_click(css("h1"))
+  expect tab.screen() == shown
+}
+
+test "on every screen of a season, looking away and stray presses change nothing" {
+  set_time_limit(120s)
+  tab = begin()
+  for _ in 0..5 {
+    for _ in 0..6 {
+      expect_unmoved_by_distractions(tab)
+      paint(tab, [2])
+    }
+
+    // These are the finished portrait, the voyage and the wedding.
+    for _ in 0..3 {
+      expect_unmoved_by_distractions(tab)
+      tab.focus(css("[autofocus]"))
+      go_on(tab)
+    }
+  }
+
+  expect_unmoved_by_distractions(tab)
+  tab.click("Paint a new season")
+  expect tab.is_visible("Commission 1 of 5")
 }
