@@ -13,7 +13,8 @@ the cook.
 - **A season is five commissions,** with fuller ships, better pay and a quicker brush. At the end
   your purse is judged against a rival's, and you can copy a link to the same season for a friend.
 
-The browser keeps your best purse and whether the sound is on. A reload abandons the season.
+If a link is damaged, the welcome screen says so, and you get a different season. The browser keeps
+your best purse and whether the sound is on.
 
     stet run --watch    # serves it at http://127.0.0.1:8080, and needs Node 22.15 or later
     stet prove
@@ -22,23 +23,34 @@ The browser keeps your best purse and whether the sound is on. A reload abandons
 
 It's written in Stet, whose pages are experimental. This one has been tried only in Chromium.
 
-## Questions for the owner
+## Holding the brush
 
-The spec doesn't settle these. Each says what the page does today.
+- A press by key, pointer or finger holds the brush until that same thing comes up, and the first
+  touch comes after 200 ms. Other presses do nothing meanwhile, and the right-click menu stays shut.
+- A press in a screen's first 400 ms may be half of a double click, so it waits. If it's still down
+  at 600 ms it's a stroke, and makes its first touch then. If it's let go sooner, or the page is
+  left, it spends nothing. Of several such presses, the oldest that's still down gets the brush, and
+  a later press does nothing while one is waiting.
+- A key that was already down on the last screen does nothing, and nor does Space or Enter that's
+  pressed with Ctrl, Alt or Meta.
+- A bare click, which software sends with no press or release, takes up the brush. Only the next
+  one, or leaving the page, lets it go. It does nothing in a screen's first 400 ms, or while
+  something else holds the brush or is waiting to.
 
-- **Should a season survive a reload?** Up to five portraits are lost without warning, and a phone
-  may reload a tab by itself. Saving the season would keep them.
-- **Should there be a way to paint without holding?** Software that sends only a click, as some
-  assistive tools do, can't get past the first feature. The ruler has no spoken values either.
-- **Should the legend for ▲ be reworded?** It says that the portrait "grows like them". Past their
-  pin it grows less like them, though they still gain on the sitter, so overshooting looks safe and
-  isn't.
-- **Should a damaged link say so?** One that ends in `?season=1.` opens a random season, silently.
-- **Should an early hold count?** One that starts in a screen's first 400 ms does nothing, however
-  long it lasts. That pause guards against double clicks.
-- **Should Ctrl+Space paint?** It counts as Space, so a shortcut can spend a feature.
-- **Do short screens need a layout of their own?** On a phone held sideways, or at 320 by 568, the
-  button has to be scrolled to.
+## Small screens
+
+From 320 by 550 upright, and from 660 by 360 sideways, the portrait, its fee, the ruler, the button,
+the apprentice's remark and every passenger are in sight together. On a screen that's too short for
+its usual layout, the hint, the legend and the letter go below. A device with only a touch screen
+isn't told to hold Space.
+
+## Limits
+
+- A reload abandons the season.
+- The ruler has no spoken values.
+- A double click so slow that its second press comes after 400 ms counts as a tap.
+- The sizes at which the layout changes were measured in Liberation Serif. In a wider typeface, a
+  screen just above one of them may lose a line at its bottom edge.
 
 ## The rules
 
@@ -66,29 +78,34 @@ These are **proved,** for every face, ship and season:
   isn't always the boldest.
 - Dealing a season never panics, and leaves none of its cast ashore.
 
-The proofs stop at the page. The compiler checks that it touches a season, or moves on, only in the
-code for a stroke. But nothing proves when a stroke starts or ends, what is drawn, or that a season
-is replaced only from the gallery. Nor is it proved that the deal ends, since it draws ships until
-one is a risk. The rules on how a season changes cover every method of `Season`, even a new one, but
-wouldn't stop a plain function in season.stet from changing its stage or replacing a commission.
+The rules on how a season changes are proved of every method of `Season`, even a new one. The
+compiler checks that only progress.stet can change the page's season, and that the page touches it,
+or moves on, only in the code for a stroke. The proofs stop there. Nothing proves that progress.stet
+itself keeps to those methods, when a stroke starts or ends, or what is drawn. Nor is it proved that
+the deal ends, since it draws ships until one is a risk.
 
 These are **only tested:**
 
+- That progress.stet never takes a season back or repaints a fixed feature, and replaces it only
+  from the gallery. This is checked after every event of every page test, and one of those leaves
+  the page on every screen of a season.
 - All that the page shows: the ruler, the apprentice, the doubts, the purse and the gallery. Every
   passenger's name and drawn face is read back before the first stroke in four whole seasons, and
   their marks in season 1, on a wide screen and a phone. Nothing covers a name on the ruler, in two
   whole seasons on three sizes of screen.
-- That holding and letting go, by pointer, finger or key, make the right touches and move on once,
-  even when they're interrupted or doubled. Two keys and the mouse are compared with a plain model,
-  and each way of holding is tried with a second key or mouse button down. After each event, tests
-  check that the brush moves only while it's held, and is held only while there's a feature to
-  paint.
+- That the studio fits and is legible, with no text under 10 pixels. test/fitting.mjs tries six
+  phones at every feature of two seasons, and about 200 screens with each size of ship.
+- That holding and letting go make the right touches and move on once, even when they're early,
+  interrupted or doubled. Two keys, the mouse, bare clicks and the modifiers are compared with a
+  plain model, and each way of holding is tried with a second key or mouse button down. After each
+  event, tests check that the brush moves only while it's held, and is held only while there's a
+  feature to paint.
 - That leaving the page counts as letting go. Only test/leaving.mjs tries losing the focus and being
   hidden separately.
 - That a season's number always gives the same commissions, and that its link opens them. Season 1
   is written out in site/src/links.tests, and 2,000 seasons are pinned there by hashes. A change to
   the deal, or to the names, would change what shared links open. The address never names a season
-  other than the one being played.
+  other than the one being played, and a link that opens no season says so.
 - That the best purse is kept.
 
 Tests play the sound, but nothing checks how it sounds. The page hasn't been tried with a screen
@@ -102,7 +119,7 @@ It's all in site/src, apart from the test scripts in test/.
 |-|-|
 | The rules | face, ship, portrait, commission, season |
 | Dealing and judging | casting, maestro, reading, honors |
-| State and input | game, sound |
+| State and input | progress, game, sound |
 | Screens | app, welcome, studio, arrival, gallery |
 | Their parts | letter, passengers, gauge, apprentice, tally, harbor |
 | Drawings and prose | figure, costume, painting, scenery, people, words |

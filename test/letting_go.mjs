@@ -1,7 +1,7 @@
 #!/usr/bin/env node
 // A stroke ends when whatever began it is let go, no matter what else is held down, and the click
-// that a browser adds never starts another. A page test has only one mouse button, one name for each
-// key and one kind of bare click, so this drives the built site in Chromium.
+// that a browser adds never starts another. A page test has only one mouse button, one name for
+// each key and one kind of bare click, so this drives the built site in Chromium.
 import assert from "node:assert/strict"
 import { isDeepStrictEqual } from "node:util"
 import { withBrowser } from "./chromium.mjs"
