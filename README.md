@@ -14,7 +14,7 @@ the cook.
   your purse is judged against a rival's, and you can copy a link to the same season for a friend.
 
 If a link is damaged, the welcome screen says so, and you get a different season. The browser keeps
-your best purse and whether the sound is on.
+your best purse, which is counted at the fifth wedding, and whether the sound is on.
 
     stet run --watch    # serves it at http://127.0.0.1:8080, and needs Node 22.15 or later
     stet prove
@@ -22,6 +22,24 @@ your best purse and whether the sound is on.
     stet release        # writes the site to site/dist
 
 It's written in Stet, whose pages are experimental. This one has been tried only in Chromium.
+
+## Passions and bribes
+
+These are for commissions two to five.
+
+- **The suitor has a passion** for the feature with the most ▲ marks on the ship as dealt. A tie goes
+  to the one painted last. Each touch of it pays three times the rate, and a bribe never moves it.
+- **At the dock you may pay one passenger to stay ashore,** for 40 times the rate. Choosing is free.
+  The price leaves your purse when you go on to the studio, and never comes back. Whoever is paid has
+  no part in the studio, the voyage or the doubts.
+- You can't pay the sitter, or more than you have. Nor can you pay someone without whom flattering
+  everything to the limit would wed the sitter.
+- The wedding calls a bribe well spent only if the sitter is wed, and wouldn't have been with everyone
+  aboard. The gallery shows each bribe under its portrait.
+- **Your rival, the Maestro,** has the same terms, and can always afford a bribe. He seeks the highest
+  fee, and bribes only if that leaves him strictly better off. What you do never changes what he does.
+  His earnings are his fee less his bribe. Every wedding, the first too, sets his touches beside yours
+  and names anyone he paid.
 
 ## Holding the brush
 
@@ -40,9 +58,10 @@ It's written in Stet, whose pages are experimental. This one has been tried only
 ## Small screens
 
 From 320 by 550 upright, and from 660 by 360 sideways, the portrait, its fee, the ruler, the button,
-the apprentice's remark and every passenger are in sight together. On a screen that's too short for
-its usual layout, the hint, the legend and the letter go below. A device with only a touch screen
-isn't told to hold Space.
+the apprentice's remark, the passion and every passenger are in sight together. On a screen that's too
+short for its usual layout, the hint, the legend, the letter and the line on who stays ashore go below.
+At the dock, the passengers, their marks, the passion, the price and the button are in sight together.
+A device with only a touch screen isn't told to hold Space.
 
 ## Limits
 
