@@ -31,32 +31,34 @@ function faults() {
   )
   const shown = [remark.data, fee.data]
   remark.data = "Master, that’s the chaplain! Is there a ▽ left to save us?"
-  fee.data = "Fee: 2,065 crowns"
+  fee.data = "Fee: 2,745 crowns"
 
   if (scrollY > 0) found.push("the page has scrolled")
   if (document.documentElement.scrollWidth > screen.width) found.push("the page is too wide")
 
   const ruler = [".ruler", ".pin span"]
   const needed = [".canvas", ".plaque", ...ruler, ".grand", ".apprentice p", ".passenger"]
+  if (all(".progress")[0].textContent !== "Commission 1 of 5") needed.push(".passion")
   const isFinished = all(".done").length > 0
   for (const selector of needed) {
     const isExpected = !(isFinished && ruler.includes(selector))
     if (isExpected && all(selector).length === 0) found.push(`${selector} is missing`)
   }
 
-  // Only the fee may lie over anything, and only over the portrait's frame.
+  // Only the fee and the passion may lie over anything, and only over the portrait's frame.
   const parts = all(needed.join())
   const others = all("main > header, .request, .done, .hint, .legend, .letter")
   for (const [i, part] of parts.entries()) {
     if (!isInside(boxOf(part), screen)) found.push(`${name(part)} is off the screen`)
     for (const other of [...parts.slice(i + 1), ...others]) {
-      const isFeeOnFrame = part.matches(".canvas") && other.matches(".plaque")
-      if (isFeeOnFrame || !overlap(boxOf(part), boxOf(other))) continue
+      const isOnFrame = [part, other].every(it => it.matches(".canvas, .plaque, .passion"))
+      if (isOnFrame || !overlap(boxOf(part), boxOf(other))) continue
       found.push(`${name(part)} overlaps ${name(other)}`)
     }
   }
 
-  for (const text of all(".plaque, .pin span, .grand, .apprentice p, .passenger h3, .quirk")) {
+  const texts = ".plaque, .passion, .pin span, .grand, .apprentice p, .passenger h3, .quirk"
+  for (const text of all(texts)) {
     const range = new Range()
     range.selectNodeContents(text)
     const [words, room] = [boxOf(range), boxOf(text)]

@@ -142,7 +142,7 @@ test "on the fullest ship everyone has their own pin and doubts, and only the go
   expect tab.texts(css(".tally .name"))
     == ["Count Casimir", "The cousin", "The cook", "The captain", "The jester", "The goat ♥"]
   expect tab.texts(doubts) == ["3,170", "9,009", "3,662", "5,570", "9,459", "408"]
-  expect tab.is_visible("You lose your fee of 415 crowns.") and tab.texts(purse) == ["Purse: 100"]
+  expect tab.is_visible("You lose your fee of 885 crowns.") and tab.texts(purse) == ["Purse: 100"]
 
   goat = Face { brow: 41, eyes: 38, nose: 11, ears: 14, mouth: 36, neck: 42 }
   for place in [".spouse", ".greeted"] {

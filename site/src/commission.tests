@@ -40,3 +40,14 @@ test "the fee is paid only if the sitter is greeted" {
   expect painted([0, 22, 0, 0, 0, 0]).earnings() == 0
   expect painted([0, 22, 0, 0, 0, 0]).greeted().role == :cook
 }
+
+test "a touch of the passion pays three times the rate, and is doubted like any other" {
+  var work = Commission(sample().ship, sample().portrait.ideal, 3, passion: :eyes)
+  for touches in [10, 21] {
+    for _ in 0..touches { work.touch() }
+    work.move_on()
+  }
+
+  expect work.gain(:brow) == 30 and work.gain(:eyes) == 189 and work.fee() == 244
+  expect work.portrait == painted([10, 21]).portrait
+}

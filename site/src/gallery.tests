@@ -4,7 +4,8 @@ import ./season { Season }
 
 with test_tabs
 
-// Gives each brow ten touches, except in the first commission, which goes as it's told.
+// Gives each brow ten touches, except in the first commission, which goes as it's told. The brow
+// is the fourth suitor's passion.
 fn play_season(tab: BrowserTab, first: [Int]) {
   deliver(tab, first)
   for index in 1..5 {
@@ -23,26 +24,26 @@ test "the gallery shows each wedding and fee, and adds them up" {
   expect tab.texts(css(".outcome span"))
     == ["The cook was wed", "Happily wed", "Happily wed", "Happily wed", "Happily wed"]
   expect tab.texts(css(".outcome b"))
-    == ["0 crowns", "45 crowns", "55 crowns", "65 crowns", "75 crowns"]
+    == ["0 crowns", "45 crowns", "55 crowns", "145 crowns", "75 crowns"]
   expect tab.count(css(".blunder .work .eyes[rx='10.75']")) == 2
   expect tab.count(css(".blunder .spouse .eyes[rx='13.215']")) == 2
   expect tab.is_visible("Painter of Inn Signs")
 
   var maestro_purse = 0
   for work in Season(1).commissions { maestro_purse += maestro.paint(work).fee() }
-  expect tab.texts(css("dd")) == ["240", maestro_purse.with_commas(), "240"]
+  expect tab.texts(css("dd")) == ["320", maestro_purse.with_commas(), "320"]
 }
 
 test "the best purse outlasts a reload and a worse season" {
   first = begin()
   play_season(first, [10, 0, 0, 0, 0, 0])
   first.reload()
-  expect first.is_visible("Your best purse is 275 crowns.")
+  expect first.is_visible("Your best purse is 355 crowns.")
   first.close()
   second = begin()
   play_season(second, [0, 0, 0, 0, 0, 0])
   figures = second.texts(css("dd"))
-  expect figures[0] == "265" and figures[2] == "275"
+  expect figures[0] == "345" and figures[2] == "355"
 }
 
 test "of two tabs that play at once, the better purse is kept" {

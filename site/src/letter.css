@@ -24,9 +24,11 @@ small { color: var(--faded-ink); font-size: 0.95rem; font-style: italic }
 
 .plea { font-style: italic }
 ol { margin: 0 -0.5rem; padding: 0; list-style: none }
-li { display: flex; justify-content: space-between; gap: 0.5rem; padding: 0.3rem 0.5rem; border-radius: 0.2rem }
+li { position: relative; display: flex; justify-content: space-between; gap: 0.5rem; padding: 0.3rem 0.5rem; border-radius: 0.2rem }
 .current { background: var(--highlight) }
 .painted .wish { color: var(--faded-ink); text-decoration: line-through #b02a2488 }
+.star, .terms b { color: var(--bad) }
+.star { position: absolute; left: -0.5rem; font-size: 0.85rem; line-height: 1.3rem }
 .gain { font-variant-numeric: tabular-nums lining-nums }
 .terms { padding-top: 0.7rem; border-top: 1px solid #33211a33; color: var(--faded-ink); font-size: 0.92rem }
 
@@ -34,4 +36,7 @@ li { display: flex; justify-content: space-between; gap: 0.5rem; padding: 0.3rem
   .letter { gap: 0.45rem; padding-block: 0.8rem }
   .cameo { width: 4.6rem }
   li { padding-block: 0.2rem }
+
+  /* This makes room for the passion's terms. */
+  ol:has(.star) li { padding-block: 0 }
 }

@@ -31,15 +31,21 @@ pub view Letter(commission: Commission, people: People) {
         is_current = @portrait.current() == feature
         <li class.current={is_current} class.painted={@portrait.is_painted(feature)}>
           <span class="wish">{words.wish(feature, @portrait.ideal.level(feature) > 0)}</span>
+          if feature == commission.passion {
+            <b class="star" role="img" aria-label="My passion">"★"</b>
+          }
           if is_current or @portrait.is_painted(feature) {
-            <b class="gain">"+{commission.rate * @portrait.flattery_of(feature)}"</b>
+            <b class="gain">"+{commission.gain(feature)}"</b>
           }
         </li>
       }
     </ol>
     <p class="terms">
-      "I pay {retainer} crowns, and {commission.rate} more for each touch of flattery. "
-      "I shall marry whoever on the ship looks most like the picture. If that is the wrong person, I pay nothing."
+      "I pay {retainer} crowns, and {commission.rate} more for each touch of flattery"
+      if commission.passion is some(passion) {
+        ", or " <b>"{commission.rate_of(passion)} for my passion, the {passion.name}"</b>
+      }
+      ". I shall marry whoever on the ship looks most like the picture. If that is the wrong person, I pay nothing."
     </p>
   </section>
 }

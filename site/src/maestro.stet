@@ -10,12 +10,17 @@ const sketch_steps = 2
 // The same commission, as the Maestro would have painted it.
 pub fn paint(commission: Commission) -> Commission {
   claim result.is_success() and result.ship == commission.ship and result.rate == commission.rate
-  claim result.portrait.ideal == commission.portrait.ideal
+  claim result.portrait.ideal == commission.portrait.ideal and result.passion == commission.passion
 
   // The gallery divides by what he earns.
   claim result.earnings() >= retainer
 
-  fresh = Commission(commission.ship, commission.portrait.ideal, commission.rate)
+  fresh = Commission(
+    commission.ship,
+    commission.portrait.ideal,
+    commission.rate,
+    passion: commission.passion,
+  )
   var best = fresh
   for sketch in best_sketches(fresh) {
     attempt = copy_sketch(fresh, embolden(sketch, fresh.ship, fresh.portrait.ideal))
@@ -27,7 +32,7 @@ pub fn paint(commission: Commission) -> Commission {
 
 fn copy_sketch(fresh: Commission, sketch: Face) -> Commission {
   claim result.ship == fresh.ship and result.rate == fresh.rate
-  claim result.portrait.ideal == fresh.portrait.ideal
+  claim result.portrait.ideal == fresh.portrait.ideal and result.passion == fresh.passion
 
   var work = fresh
   for feature in Feature.all {
@@ -38,24 +43,24 @@ fn copy_sketch(fresh: Commission, sketch: Face) -> Commission {
   work
 }
 
-// The few most flattering sketches in which the sitter is recognized.
+// The few best-paid sketches in which the sitter is recognized.
 fn best_sketches(fresh: Commission) -> List<Face> {
   (truth, ideal) = (fresh.portrait.truth, fresh.portrait.ideal)
   var sketches = List<(Int, Face)>()
   for number in 0..(sketch_steps + 1).pow(feature_count) {
-    var sketch = truth, digits = number, flattery = 0
+    var sketch = truth, digits = number, gain = 0
     for feature in Feature.all {
       room = ideal.level(feature) - truth.level(feature)
       shift = room * (digits % (sketch_steps + 1)) / sketch_steps
       sketch.set(feature, truth.level(feature) + shift)
-      flattery += shift.abs()
+      gain += fresh.rate_of(feature) * shift.abs()
       digits /= sketch_steps + 1
     }
 
-    if fresh.ship.recognizes_sitter(sketch) { sketches.push((flattery, sketch)) }
+    if fresh.ship.recognizes_sitter(sketch) { sketches.push((gain, sketch)) }
   }
 
-  sketches.sort_by(((flattery, _)) => -flattery)
+  sketches.sort_by(((gain, _)) => -gain)
   sketches.truncate(6)
   sketches.map(((_, sketch)) => sketch)
 }

@@ -66,6 +66,32 @@ pub proof fn marks_are_true(earlier: Commission, later: Commission, face: Face, 
   }
 }
 
+// How many passengers have a ▲ for this feature.
+fn threat_count(commission: Commission, feature: Feature) -> Int {
+  commission.ship.passengers.count(passenger => {
+    quirks(commission, passenger).any(quirk => quirk.feature == feature and quirk.is_threat)
+  })
+}
+
+// The feature with the most ▲ marks. A tie goes to the one that's painted last.
+pub fn most_threatened(commission: Commission) -> Feature {
+  claim is_most_threatened(result, commission)
+
+  var most = Feature.brow
+  for feature in Feature.all {
+    if threat_count(commission, feature) >= threat_count(commission, most) { most = feature }
+  }
+
+  most
+}
+
+pub spec fn is_most_threatened(feature: Feature, commission: Commission) -> Bool {
+  every other: Feature {
+    lead = threat_count(commission, feature) - threat_count(commission, other)
+    lead > 0 or (lead == 0 and Int(other) <= Int(feature))
+  }
+}
+
 // Where a passenger stands on a feature's scale. Pins that would overlap are in different rows.
 pub data Pin { key role: Role, appeal: Level, row: Int }
 

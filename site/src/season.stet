@@ -1,7 +1,10 @@
 // A season is a game: five commissions, each painted, shipped and judged in turn.
 import random
 import ./casting
-import ./commission { Commission, Rate, follows, has_moved_on, is_touched_once, is_unbegun }
+import ./commission {
+  Commission, Rate, follows, has_moved_on, is_touched_once, is_unbegun, worth_of_a_touch,
+}
+import ./reading { most_threatened }
 import ./ship { Role }
 
 pub const commission_count = 5
@@ -28,6 +31,8 @@ pub type Season {
   claim every commission in @commissions {
     not commission.ship.recognizes_sitter(commission.portrait.ideal)
   }
+  // Every suitor but the first has a passion.
+  claim every i, commission in @commissions { (commission.passion is none) == (i == 0) }
   // The marks on the passengers rely on this.
   claim every commission in @commissions { casting.is_extreme(commission.portrait.ideal) }
   // No method, even one that's added later, repaints a feature or changes a ship or its terms.
@@ -83,7 +88,9 @@ pub fn Season.new(seed: Seed) -> Season {
   var rng = random.new(seed)
   var commissions = List<Commission>()
   for number in 1..=commission_count {
-    commissions.push(casting.cast(edit rng, others_aboard(number), number))
+    dealt = casting.cast(edit rng, others_aboard(number), number)
+    passion = if number == 1 { none } else { some(most_threatened(dealt)) }
+    commissions.push(Commission(dealt.ship, dealt.portrait.ideal, dealt.rate, passion: passion))
   }
 
   Season { seed, commissions }
@@ -105,9 +112,7 @@ pub fn Season.purse(self) -> Int {
 pub fn Season.touch(edit self) {
   claim @index == old @index and @stage == old @stage and @purse() == old @purse()
   claim is_touched_once(old @commission(), @commission())
-  claim @commission().fee()
-    == old @commission().fee()
-      + (if old @commission().portrait.can_flatter() { @commission().rate } else { 0 })
+  claim @commission().fee() == old @commission().fee() + worth_of_a_touch(old @commission())
 
   @commissions[@index].touch()
 }

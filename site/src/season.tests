@@ -1,3 +1,5 @@
+import ./face { Feature }
+
 fn paint(edit season: Season, touches: Int) {
   for _ in 0..6 {
     for _ in 0..touches { season.touch() }
@@ -40,4 +42,10 @@ test "an honest painter earns five retainers, and a shameless one nothing" (seed
 
     expect season.stage == :gallery and season.purse() == purse
   }
+}
+
+// The second ship has two ▲ marks for the brow, and two for the mouth.
+test "each passion is for the feature with the most ▲ marks, and a tie goes to the last" {
+  expect Season(1).commissions.map(commission => commission.passion)
+    == [none, some(Feature.mouth), some(Feature.mouth), some(Feature.brow), some(Feature.nose)]
 }

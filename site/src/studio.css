@@ -13,7 +13,22 @@
 .desk { display: grid; gap: 1rem }
 
 .easel { display: grid; justify-items: center; gap: 0.5rem }
-figure { display: grid; justify-items: center }
+figure { position: relative; display: grid; justify-items: center }
+
+/* This lies on the top of the frame, so it takes no room from any layout. */
+.passion {
+  position: absolute;
+  top: -0.1rem;
+  padding: 0 0.5em;
+  border-radius: 0.2rem;
+  background: var(--bad);
+  box-shadow: 0 0.1rem 0.2rem #0008;
+  color: white;
+  font-size: clamp(0.75rem, 2.2vmin, 1rem);
+  font-weight: 700;
+  line-height: 1.4;
+  white-space: nowrap;
+}
 
 .canvas {
   width: clamp(13rem, (var(--free-height) - 15.6rem) * 0.824, 26rem);

@@ -43,6 +43,9 @@ view Canvas() {
   live portrait = game.commission.portrait
 
   <figure>
+    if game.commission.passion is some(passion) {
+      <p class="passion">"★ Passion: the {passion.name}"</p>
+    }
     <Painting
       class="canvas"
       role="img"

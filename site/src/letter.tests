@@ -1,0 +1,19 @@
+import test_tabs { css }
+import ./playing { begin, deliver, gains, go_on, paint }
+
+with test_tabs
+
+const marked_wish = css(".letter li:has(.star) .wish")
+
+test "the letter marks the passion, and gives its rate and its tripled gains" {
+  tab = begin()
+  expect tab.count(marked_wish) == 0 and tab.count(css(".passion")) == 0
+  expect not tab.has_text(css(".terms"), "passion")
+  deliver(tab, [0, 0, 0, 0, 0, 0])
+  go_on(tab)
+  expect tab.texts(marked_wish) == ["A mouth like a buttonhole"]
+  expect tab.has_text(css(".terms"), "each touch of flattery, or 6 for my passion, the mouth.")
+  expect tab.texts(css(".passion")) == ["★ Passion: the mouth"]
+  paint(tab, [10, 0, 0, 0, 10], pace: 45ms)
+  expect gains(tab) == ["+20", "+0", "+0", "+0", "+60", "+0"] and tab.is_visible("Fee: 105 crowns")
+}
