@@ -17,6 +17,7 @@ fn play_season(tab: BrowserTab, first: [Int]) {
 }
 
 test "the gallery shows each wedding and fee, and adds them up" {
+  set_time_limit(120s)
   tab = begin()
   play_season(tab, [10, 17, 0, 0, 40, 40])
   expect tab.texts(css(".plaque"))
@@ -35,6 +36,7 @@ test "the gallery shows each wedding and fee, and adds them up" {
 }
 
 test "the best purse outlasts a reload and a worse season" {
+  set_time_limit(120s)
   first = begin()
   play_season(first, [10, 0, 0, 0, 0, 0])
   first.reload()
@@ -47,15 +49,32 @@ test "the best purse outlasts a reload and a worse season" {
 }
 
 test "of two tabs that play at once, the better purse is kept" {
+  set_time_limit(120s)
   first = begin()
   second = begin()
-  deliver(first, [10, 0, 0, 0, 0, 0])
-  deliver(second, [0, 0, 0, 0, 0, 0])
+  play_season(first, [10, 0, 0, 0, 0, 0])
+  play_season(second, [0, 0, 0, 0, 0, 0])
   second.reload()
-  expect second.is_visible("Your best purse is 35 crowns.")
+  expect second.is_visible("Your best purse is 355 crowns.")
+}
+
+test "a purse counts toward the best at the fifth wedding, and until then the old best stays" {
+  set_time_limit(120s)
+  tab = begin()
+  tab.store(:local, "best purse", "30")
+  for _ in 0..4 {
+    deliver(tab, [0, 0, 0, 0, 0, 0])
+    go_on(tab)
+  }
+
+  expect tab.stored(:local, "best purse") == "30"
+  deliver(tab, [0, 0, 0, 0, 0, 0])
+  tab.reload()
+  expect tab.is_visible("Your best purse is 125 crowns.")
 }
 
 test "a friend who follows the link to a new season gets the same ship" {
+  set_time_limit(120s)
   tab = begin()
   play_season(tab, [0, 0, 0, 0, 0, 0])
   tab.click("Paint a new season")

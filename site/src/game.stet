@@ -38,8 +38,11 @@ fn leave(stage: Stage) {
   progress.leave(stage)
   @compared_count = 0
   settle()
-  if @season.stage == :wedding {
-    sound.wedding(@commission.is_success())
+  if @season.stage != :wedding { return }
+  sound.wedding(@commission.is_success())
+
+  // Until the last wedding, a purse may still be spent.
+  if @season.is_last() {
     purse = @season.purse()
     @best_purse.change(best => best = max(best, purse))
   }
