@@ -75,8 +75,12 @@ view Rival(commission: Commission, people: People) {
       costume={people.costume(:sitter)}
     />
     <p>
-      "Your rival, the Maestro, would have sent this, and earned {@his.earnings().with_commas()} crowns."
-      if commission.earnings() > @his.earnings() { " He is not taking it well." }
+      "Your rival, the Maestro, would have sent this, and earned {@his.profit().with_commas()} crowns"
+      if @his.ashore is some(role) {
+        " after paying {people.name(role)} {@his.bribe_paid()} to stay ashore"
+      }
+      "."
+      if commission.profit() > @his.profit() { " He is not taking it well." }
     </p>
   </div>
 }

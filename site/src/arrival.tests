@@ -106,6 +106,17 @@ test "the Maestro's portrait and fee are shown beside the player's" {
   expect tab.count(css(".miniature .eyes[rx='3.5']")) == 2
 }
 
+// Without the captain, his fee is 937.
+test "the wedding names whoever the Maestro paid, and takes that from what he earned" {
+  tab = begin()
+  deliver(tab, [0, 0, 0, 0, 0, 0])
+  go_on(tab)
+  deliver(tab, [0, 0, 0, 0, 0, 0])
+  expect tab.texts(css(".rival p")) == [
+    "Your rival, the Maestro, would have sent this, and earned 857 crowns after paying the captain 80 to stay ashore.",
+  ]
+}
+
 test "a portrait one touch from the cousin is paid in full, and one more touch loses it all" {
   for (neck, spouse, total) in [(6, "Prince Fenwick", "346"), (7, "the cousin", "0")] {
     tab = begin()

@@ -1,7 +1,7 @@
 // A commission is one portrait, the ship that will carry it, and the price that was agreed.
 import ./face { Face, Feature, feature_count, top_level }
 import ./portrait { Portrait }
-import ./ship { Passenger, Ship }
+import ./ship { Passenger, Role, Ship }
 
 // What a true likeness is worth, in crowns.
 pub const retainer = 25
@@ -12,21 +12,36 @@ pub type Rate = Int where 1 <= it <= 5
 // A touch of the suitor's passion pays this many times the rate.
 const passion_factor = 3
 
+// A bribe costs this many times the rate.
+const price_factor = 40
+
 pub type Commission {
+  // Everyone who came to the dock, the one who was paid to stay there, and those who sail.
+  pub readonly dealt: Ship,
+  pub readonly ashore: Role? = none,
   pub readonly ship: Ship,
   pub readonly portrait: Portrait,
   pub readonly rate: Rate,
   pub readonly passion: Feature?,
 }
   // The portrait is of the sitter who is aboard.
-  claim @portrait.truth == @ship.sitter()
+  claim @portrait.truth == @ship.sitter() and @portrait.truth == @dealt.sitter()
+  // Everyone sails, apart from whoever was paid.
+  claim if @ashore is some(role) {
+    @ship.passengers == @dealt.passengers.filter(other => other.role != role)
+  } else {
+    @ship == @dealt
+  }
+  // Whoever stays ashore, flattering everything to the limit doesn't wed the sitter.
+  claim @ashore is none or not @ship.recognizes_sitter(@portrait.ideal)
 
 pub fn Commission.new(ship: Ship, ideal: Face, rate: Rate, passion: Feature? = none) -> Commission {
   claim result.ship == ship and result.rate == rate and result.passion == passion
+  claim result.dealt == ship and result.ashore is none
   claim result.portrait.face == ship.sitter() and result.portrait.ideal == ideal
   claim result.portrait.painted_count == 0
 
-  Commission { ship, portrait: Portrait(ship.sitter(), ideal), rate, passion }
+  Commission { dealt: ship, ship, portrait: Portrait(ship.sitter(), ideal), rate, passion }
 }
 
 pub fn Commission.rate_of(self, feature: Feature) -> Int {
@@ -69,6 +84,56 @@ pub fn Commission.earnings(self) -> Int {
   if @is_success() { @fee() } else { 0 }
 }
 
+// Bribes come with passions, so the first commission has neither.
+pub fn Commission.has_dock(self) -> Bool { @passion is not none }
+
+pub fn Commission.price(self) -> Int {
+  claim result == 40 * @rate
+
+  price_factor * @rate
+}
+
+pub fn Commission.bribe_paid(self) -> Int {
+  claim result == if @ashore is none { 0 } else { 40 * @rate }
+
+  if @ashore is none { 0 } else { @price() }
+}
+
+pub fn Commission.profit(self) -> Int { @earnings() - @bribe_paid() }
+
+// Without this passenger there would be nothing to dare, so no bribe is enough.
+pub fn Commission.is_incorruptible(self, role: Role) -> Bool {
+  role != :sitter and @dealt.without(role).recognizes_sitter(@portrait.ideal)
+}
+
+// Whether this passenger would take a bribe now. It's for the caller to find the money.
+pub fn Commission.can_buy(self, role: Role) -> Bool {
+  @has_dock()
+    and @ashore is none
+    and @portrait.painted_count == 0
+    and @portrait.face == @portrait.truth
+    and role != :sitter
+    and @dealt.passengers.any(other => other.role == role)
+    and not @is_incorruptible(role)
+}
+
+pub fn Commission.bribe(edit self, role: Role) {
+  proved require @can_buy(role)
+  claim @ashore == role
+  claim identical(self, Commission { ..old self, ashore: @ashore, ship: @ship })
+
+  @ship = @dealt.without(role)
+  @ashore = role
+}
+
+// Whether the sitter is wed, but wouldn't have been with everyone aboard.
+pub fn Commission.is_saved_by_bribe(self) -> Bool {
+  // The wedding names whoever was paid as the one who would have been wed.
+  claim if result { @ashore == @dealt.greeted(@portrait.face).role }
+
+  @is_success() and not @dealt.recognizes_sitter(@portrait.face)
+}
+
 pub fn Commission.touch(edit self) {
   claim is_touched_once(old self, self)
   claim @fee() == old @fee() + worth_of_a_touch(old self)
@@ -92,12 +157,19 @@ pub spec fn worth_of_a_touch(commission: Commission) -> Int {
   }
 }
 
+// All that a season's number decides.
+pub spec fn has_same_terms(one: Commission, other: Commission) -> Bool {
+  one.dealt == other.dealt
+    and one.rate == other.rate
+    and one.passion == other.passion
+    and one.portrait.ideal == other.portrait.ideal
+}
+
 // What has to stay the same as work goes on: the passengers, the terms, and all that is painted.
 pub spec fn follows(earlier: Commission, later: Commission) -> Bool {
-  later.ship == earlier.ship
-    and later.rate == earlier.rate
-    and later.passion == earlier.passion
-    and later.portrait.ideal == earlier.portrait.ideal
+  has_same_terms(earlier, later)
+    and later.ship == earlier.ship
+    and later.ashore == earlier.ashore
     and later.portrait.painted_count >= earlier.portrait.painted_count
     and every feature: Feature {
       Int(feature) >= earlier.portrait.painted_count

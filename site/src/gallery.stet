@@ -10,7 +10,7 @@ import ./people { People }
 
 pub view Gallery() {
   live purse = game.season.purse()
-  live maestro_purse = game.season.commissions.sum(work => maestro.paint(work).earnings())
+  live maestro_purse = game.season.commissions.sum(work => maestro.paint(work).profit())
   live honor = honor_for(@purse, @maestro_purse)
 
   <div class="gallery">

@@ -32,6 +32,9 @@ test "the gallery shows each wedding and fee, and adds them up" {
 
   var maestro_purse = 0
   for work in Season(1).commissions { maestro_purse += maestro.paint(work).fee() }
+
+  // He pays the captain in the second commission, and the goat in the fifth.
+  maestro_purse -= 80 + 200
   expect tab.texts(css("dd")) == ["320", maestro_purse.with_commas(), "320"]
 }
 

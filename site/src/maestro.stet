@@ -1,26 +1,53 @@
 // The Maestro is the painter to beat. He looks for a bold portrait that is still recognized, though
 // he doesn't always find the boldest.
-import ./commission { Commission, retainer }
+import ./commission { Commission, follows, has_same_terms, is_unbegun, retainer }
 import ./face { Face, Feature, feature_count }
 import ./ship { Ship }
 
 // His sketches take each feature none, half or all of the way.
 const sketch_steps = 2
 
-// The same commission, as the Maestro would have painted it.
+// The same commission, as the Maestro would have carried it out. He can always afford a bribe.
 pub fn paint(commission: Commission) -> Commission {
-  claim result.is_success() and result.ship == commission.ship and result.rate == commission.rate
-  claim result.portrait.ideal == commission.portrait.ideal and result.passion == commission.passion
+  claim result.is_success() and has_same_terms(result, commission)
 
   // The gallery divides by what he earns.
-  claim result.earnings() >= retainer
+  claim result.profit() >= retainer
 
-  fresh = Commission(
-    commission.ship,
-    commission.portrait.ideal,
-    commission.rate,
-    passion: commission.passion,
-  )
+  ideal = commission.portrait.ideal
+  best_bargain(Commission(commission.dealt, ideal, commission.rate, passion: commission.passion))
+}
+
+// What the player has painted or paid never changes what he does.
+pub proof fn ignores_the_player(one: Commission, other: Commission) {
+  require has_same_terms(one, other)
+  claim paint(one) == paint(other)
+}
+
+// He paints once with everyone aboard, and once without each passenger who can be bought.
+fn best_bargain(fresh: Commission) -> Commission {
+  proved require is_unbegun(fresh) and fresh.ashore is none
+  claim result.is_success() and has_same_terms(result, fresh) and result.profit() >= retainer
+
+  // He bribes only if that leaves him strictly better off.
+  claim result == best_portrait(fresh) or result.profit() > best_portrait(fresh).profit()
+
+  var best = best_portrait(fresh)
+  for passenger in fresh.ship.passengers {
+    if not fresh.can_buy(passenger.role) { continue }
+    var bought = fresh
+    bought.bribe(passenger.role)
+    attempt = best_portrait(bought)
+    if attempt.profit() > best.profit() { best = attempt }
+  }
+
+  best
+}
+
+fn best_portrait(fresh: Commission) -> Commission {
+  proved require is_unbegun(fresh)
+  claim result.is_success() and follows(fresh, result)
+
   var best = fresh
   for sketch in best_sketches(fresh) {
     attempt = copy_sketch(fresh, embolden(sketch, fresh.ship, fresh.portrait.ideal))
@@ -31,8 +58,7 @@ pub fn paint(commission: Commission) -> Commission {
 }
 
 fn copy_sketch(fresh: Commission, sketch: Face) -> Commission {
-  claim result.ship == fresh.ship and result.rate == fresh.rate
-  claim result.portrait.ideal == fresh.portrait.ideal and result.passion == fresh.passion
+  claim follows(fresh, result)
 
   var work = fresh
   for feature in Feature.all {

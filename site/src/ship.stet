@@ -42,6 +42,15 @@ pub fn Ship.board(edit self, passenger: Passenger) -> Bool {
   true
 }
 
+// The same ship, with this passenger left ashore.
+pub fn Ship.without(self, role: Role) -> Ship {
+  proved require role != :sitter
+  claim result.passengers == @passengers.filter(other => other.role != role)
+  claim result.sitter() == @sitter()
+
+  Ship { passengers: @passengers.filter(other => other.role != role) }
+}
+
 // The place of the passenger who is closest to the picture. A tie goes to whoever is listed first,
 // so the sitter has the benefit of the doubt.
 pub fn Ship.closest(self, picture: Face) -> Int {
