@@ -4,6 +4,7 @@ import icons { Icon }
 import site
 import ./arrival { Arrival }
 import ./commission { Commission }
+import ./dock { Dock }
 import ./gallery { Gallery }
 import ./game
 import ./maestro
@@ -26,6 +27,7 @@ view Page() {
   <main class="dark" on.keydown={hear_key(event)} on.keyup={game.release(:key(event.code))}>
     if game.has_begun { <Masthead/> }
     match game.season.stage {
+      :dock => <Dock/>
       :studio if not game.has_begun => <Welcome/>
       :studio => <Studio/>
       :voyage | :wedding => <Arrival/>
@@ -45,7 +47,7 @@ fn hear_key(event: KeyEvent) {
 view Masthead() {
   // On a small screen, the page may have been scrolled to reach the last screen's button.
   task start_at_top {
-    restart on game.is_in_studio, game.season.stage == :gallery
+    restart on game.is_in_studio, game.season.stage is :dock | :gallery
 
     await next_draw()
     Window.scroll_to("top")

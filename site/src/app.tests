@@ -1,5 +1,5 @@
 import test_tabs { css, open_tab, wait }
-import ./playing { begin, brush, deliver, gains, go_on, paint }
+import ./playing { begin, brush, deliver, gains, go_on, leave_wedding, paint }
 
 with test_tabs
 
@@ -36,7 +36,7 @@ test "a wedding plays with the sound on, and Space goes on painting once it's sw
   expect tab.attribute("Sound", "aria-pressed") == "true"
   deliver(tab, [59, 0, 0, 0, 0, 0])
   expect tab.is_visible("You are paid 84 crowns.")
-  go_on(tab)
+  leave_wedding(tab)
   tab.click("Sound")
   paint(tab, [5], pace: 45ms)
   expect gains(tab) == ["+10", "+0"]
@@ -52,7 +52,7 @@ test "on a phone, a full ship and the button are all on the screen at once" {
   for _ in 0..3 {
     deliver(tab, [0, 0, 0, 0, 0, 0])
     expect not tab.overflows_horizontally(css("html"))
-    go_on(tab)
+    leave_wedding(tab)
   }
 
   boxes = tab.bounding_boxes(css(".passenger")) + [tab.bounding_box(brush)]

@@ -1,7 +1,7 @@
 import test_tabs { css, wait }
 import ./face { Face }
 import ./measuring { drawn_face, shows }
-import ./playing { begin, deliver, gains, go_on, paint }
+import ./playing { begin, deliver, gains, go_on, leave_wedding, paint }
 import ./season { Season }
 import ./ship { Passenger }
 
@@ -51,7 +51,7 @@ test "the doubts are counted a feature at a time, and nothing gives the verdict 
 test "the next commission pays more for a quicker brush, and adds to the purse" {
   tab = begin()
   deliver(tab, [10, 0, 0, 0, 0, 0])
-  go_on(tab)
+  leave_wedding(tab)
   expect tab.is_visible("Commission 2 of 5") and tab.count(css(".passenger")) == 4
   expect tab.has_text(css(".terms"), "I pay 25 crowns, and 2 more for each touch")
   paint(tab, [0, 20], pace: 45ms)
@@ -60,12 +60,15 @@ test "the next commission pays more for a quicker brush, and adds to the purse" 
   expect tab.texts(purse) == ["Purse: 100"]
 }
 
-test "a double press skips no wedding, and spends no feature" {
+test "a double press skips no wedding or dock, and spends no feature" {
   tab = begin()
   paint(tab, [0, 0, 0, 0, 0, 0])
   go_on(tab)
   for _ in 0..2 { tab.press("space") }
   expect tab.is_visible("You are paid 25 crowns.")
+  wait(1s)
+  for _ in 0..2 { tab.press("space") }
+  expect tab.is_visible("Let them all sail")
   wait(1s)
   for _ in 0..2 { tab.press("space") }
   expect gains(tab) == ["+0"]
@@ -110,7 +113,7 @@ test "the Maestro's portrait and fee are shown beside the player's" {
 test "the wedding names whoever the Maestro paid, and takes that from what he earned" {
   tab = begin()
   deliver(tab, [0, 0, 0, 0, 0, 0])
-  go_on(tab)
+  leave_wedding(tab)
   deliver(tab, [0, 0, 0, 0, 0, 0])
   expect tab.texts(css(".rival p")) == [
     "Your rival, the Maestro, would have sent this, and earned 857 crowns after paying the captain 80 to stay ashore.",
@@ -132,7 +135,7 @@ test "the second voyage starts with no doubts counted" {
   paint(tab, [0, 0, 0, 0, 0, 0])
   go_on(tab)
   wait(10s)
-  go_on(tab)
+  leave_wedding(tab)
   paint(tab, [0, 0, 0, 0, 0, 0])
   go_on(tab)
   expect tab.texts(doubts) == ["0", "0", "0", "0"]
@@ -144,7 +147,7 @@ test "on the fullest ship everyone has their own pin and doubts, and only the go
   tab = begin()
   for _ in 0..4 {
     deliver(tab, [0, 0, 0, 0, 0, 0])
-    go_on(tab)
+    leave_wedding(tab)
   }
 
   expect tab.texts(css(".pin")) == ["sitter", "cousin", "jester"]

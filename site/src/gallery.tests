@@ -1,5 +1,5 @@
 import test_tabs { BrowserTab, css, wait }
-import ./playing { begin, deliver, go_on }
+import ./playing { begin, deliver, go_on, leave_wedding }
 import ./season { Season }
 
 with test_tabs
@@ -9,7 +9,7 @@ with test_tabs
 fn play_season(tab: BrowserTab, first: [Int]) {
   deliver(tab, first)
   for index in 1..5 {
-    go_on(tab)
+    leave_wedding(tab)
     deliver(tab, [10, 0, 0, 0, 0, 0], pace: 50ms - 5ms * index)
   }
 
@@ -67,7 +67,7 @@ test "a purse counts toward the best at the fifth wedding, and until then the ol
   tab.store(:local, "best purse", "30")
   for _ in 0..4 {
     deliver(tab, [0, 0, 0, 0, 0, 0])
-    go_on(tab)
+    leave_wedding(tab)
   }
 
   expect tab.stored(:local, "best purse") == "30"

@@ -1,5 +1,5 @@
 import test_tabs { BrowserTab, css }
-import ./playing { begin, brush, deliver, go_on, paint }
+import ./playing { begin, brush, deliver, go_on, leave_wedding, paint }
 
 with test_tabs
 
@@ -29,6 +29,6 @@ test "every pin can be read, and the button stays in sight and in place for a wh
     }
 
     deliver(tab, [])
-    go_on(tab)
+    leave_wedding(tab)
   }
 }

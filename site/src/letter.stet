@@ -5,7 +5,7 @@ import ./figure { Bust }
 import ./people { People }
 import ./words
 
-pub view Letter(commission: Commission, people: People) {
+pub view Letter(commission: Commission, people: People, current: Feature? = none) {
   live portrait = commission.portrait
 
   <section class="letter" aria-label="The suitor's letter">
@@ -28,7 +28,7 @@ pub view Letter(commission: Commission, people: People) {
     </p>
     <ol>
       for feature in Feature.all {
-        is_current = @portrait.current() == feature
+        is_current = current == feature
         <li class.current={is_current} class.painted={@portrait.is_painted(feature)}>
           <span class="wish">{words.wish(feature, @portrait.ideal.level(feature) > 0)}</span>
           if feature == commission.passion {

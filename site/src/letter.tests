@@ -1,5 +1,5 @@
 import test_tabs { css }
-import ./playing { begin, deliver, gains, go_on, paint }
+import ./playing { begin, deliver, gains, go_on, leave_wedding, paint }
 
 with test_tabs
 
@@ -10,7 +10,7 @@ test "the letter marks the passion, and gives its rate and its tripled gains" {
   expect tab.count(marked_wish) == 0 and tab.count(css(".passion")) == 0
   expect not tab.has_text(css(".terms"), "passion")
   deliver(tab, [0, 0, 0, 0, 0, 0])
-  go_on(tab)
+  leave_wedding(tab)
   expect tab.texts(marked_wish) == ["A mouth like a buttonhole"]
   expect tab.has_text(css(".terms"), "each touch of flattery, or 6 for my passion, the mouth.")
   expect tab.texts(css(".passion")) == ["★ Passion: the mouth"]

@@ -4,6 +4,7 @@ import ./face { Feature }
 import ./figure { Bust }
 import ./people { People, color }
 import ./reading { Quirk, quirks }
+import ./ship { Passenger }
 import ./words
 
 pub view Passengers(commission: Commission, people: People) {
@@ -11,23 +12,13 @@ pub view Passengers(commission: Commission, people: People) {
     <h2 id="aboard">"Sailing with the portrait"</h2>
     <ul class="crowd-{commission.ship.passengers.size}">
       for place, passenger in commission.ship.passengers {
-        <li
-          class="passenger alive"
-          style.--color={color(passenger.role)}
-          style.--blink-delay="{place * 830}ms"
-        >
-          <Bust aria-hidden="true" face={passenger.face} costume={people.costume(passenger.role)}/>
-          <h3>
-            <span class="roomy">{people.label(passenger.role)}</span>
-            <span class="tight">{passenger.role.name}</span>
-          </h3>
-          <p>
-            if passenger.role == :sitter { <span class="quirk roomy">"your sitter"</span> }
-            for quirk in quirks(commission, passenger) {
-              <QuirkLine quirk={quirk} current={commission.portrait.current()}/>
-            }
-          </p>
-        </li>
+        <Card
+          commission={commission}
+          people={people}
+          place={place}
+          passenger={passenger}
+          current={commission.portrait.current()}
+        />
       }
     </ul>
     <p class="legend">
@@ -37,6 +28,33 @@ pub view Passengers(commission: Commission, people: People) {
       <span><b class="refuge">"▽"</b>" Every touch of this hurts their chances."</span>
     </p>
   </section>
+}
+
+// The marks for the current feature stand out, and the children go below the marks.
+pub view Card(
+  commission: Commission,
+  people: People,
+  place: Int,
+  passenger: Passenger,
+  current: Feature? = none,
+  children: view() = view() {},
+) {
+  <li
+    class="passenger alive"
+    style.--color={color(passenger.role)}
+    style.--blink-delay="{place * 830}ms"
+  >
+    <Bust aria-hidden="true" face={passenger.face} costume={people.costume(passenger.role)}/>
+    <h3>
+      <span class="roomy">{people.label(passenger.role)}</span>
+      <span class="tight">{passenger.role.name}</span>
+    </h3>
+    <p>
+      if passenger.role == :sitter { <span class="quirk roomy">"your sitter"</span> }
+      for quirk in quirks(commission, passenger) { <QuirkLine quirk={quirk} current={current}/> }
+    </p>
+    children()
+  </li>
 }
 
 view QuirkLine(quirk: Quirk, current: Feature?) {

@@ -1,7 +1,7 @@
 import test_tabs { BrowserTab, css }
 import ./measuring { drawn_face, shows }
 import ./people { People }
-import ./playing { begin, deliver, go_on }
+import ./playing { begin, deliver, go_on, leave_wedding }
 import ./season { Season, Seed }
 
 with test_tabs
@@ -67,6 +67,22 @@ test "every ship's passengers are named and marked before the first stroke" {
   for ship in cards {
     expect shown_cards(tab) == ship
     deliver(tab, [0, 0, 0, 0, 0, 0])
+    leave_wedding(tab)
+  }
+}
+
+test "so they are at each dock, where they are drawn with their own faces too" {
+  set_time_limit(120s)
+  tab = begin()
+  for index in 1..5 {
+    deliver(tab, [0, 0, 0, 0, 0, 0])
+    go_on(tab)
+    expect tab.is_focused("Let them all sail") and tab.count(css(".dock .letter")) == 1
+    expect shown_cards(tab) == cards[index]
+    for place, passenger in Season(1).commissions[index].ship.passengers {
+      expect shows(tab, card(place), passenger)
+    }
+
     go_on(tab)
   }
 }
@@ -78,7 +94,7 @@ test "a phone has the same names and marks, in fewer words" {
   for ship in cards {
     expect shown_cards(tab) == ship.map(shortened)
     deliver(tab, [0, 0, 0, 0, 0, 0])
-    go_on(tab)
+    leave_wedding(tab)
   }
 }
 
@@ -116,7 +132,7 @@ test "everyone who sails is drawn with their own name and face, in other seasons
       expect shows(tab, ".tally li:nth-child({place + 1})", passenger)
     }
 
-    go_on(tab)
+    leave_wedding(tab)
   }
 
   expect tab.texts(css(".plaque")) == sitters

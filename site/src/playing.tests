@@ -58,3 +58,9 @@ pub fn deliver(tab: BrowserTab, strokes: [Int], pace: Duration = 50ms) {
   go_on(tab)
   go_on(tab)
 }
+
+// Goes on from a wedding to the next studio, bribing nobody, or else to the gallery.
+pub fn leave_wedding(tab: BrowserTab) {
+  go_on(tab)
+  if tab.is_visible("Let them all sail") { go_on(tab) }
+}

@@ -1,5 +1,5 @@
 import test_tabs { BrowserTab, css, open_tab, wait }
-import ./playing { begin, brush, deliver, enter_studio, gains }
+import ./playing { begin, brush, deliver, enter_studio, gains, go_on }
 
 with test_tabs
 
@@ -85,6 +85,7 @@ test "a key that was already down on the last screen does nothing" {
 test "an early hold counts in a later commission too" {
   tab = begin()
   deliver(tab, [0, 0, 0, 0, 0, 0])
+  go_on(tab)
   tab.press("enter")
   tab.key_down("space")
   wait(700ms)

@@ -27,14 +27,14 @@ fn expect_unmoved_by_distractions(tab: BrowserTab) {
 test "on every screen of a season, looking away and stray presses change nothing" {
   set_time_limit(120s)
   tab = begin()
-  for _ in 0..5 {
+  for index in 0..5 {
     for _ in 0..6 {
       expect_unmoved_by_distractions(tab)
       paint(tab, [2])
     }
 
-    // These are the finished portrait, the voyage and the wedding.
-    for _ in 0..3 {
+    // These are the finished portrait, the voyage, the wedding and the next dock.
+    for _ in 0..(if index < 4 { 4 } else { 3 }) {
       expect_unmoved_by_distractions(tab)
       tab.focus(css("[autofocus]"))
       go_on(tab)

@@ -73,6 +73,25 @@ pub view Galleon(children: view()) {
   </g>
 }
 
+// The ship at home, tied up at a wooden pier. A box of any shape shows the middle of its bottom
+// edge.
+pub view Mooring(...svg) {
+  <svg viewBox="0 0 1200 320" preserveAspectRatio="xMidYMax slice" ...>
+    <Sky/>
+    <g transform="translate(600 240)"><Galleon>""</Galleon></g>
+    <g transform="translate(0 -14)"><Waves/></g>
+    <g transform="translate(600 -14)"><Waves/></g>
+    <g fill="#6b4226" stroke="#3a2418" stroke-width="2.2" stroke-linejoin="round">
+      <path d="M420 212Q390 280 340 278M770 228Q810 284 860 278" fill="none" stroke={linen}/>
+      for x in [80, 340, 860, 1120] {
+        <rect x={x - 11} y="262" width="22" height="50" rx="5"/>
+        <path d="M{x - 12} 276h24m-24 6h24" stroke={linen} stroke-width="4"/>
+      }
+      <rect x="-5" y="304" width="1210" height="20"/>
+    </g>
+  </svg>
+}
+
 pub view Festivities() {
   <path d="M700 0Q950 60 1200 0" fill="none" stroke="#3a2418" stroke-width="1.5"/>
   for i in 1..16 {

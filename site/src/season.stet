@@ -12,7 +12,7 @@ pub const commission_count = 5
 // The same number always gives the same season, so that friends can compare purses.
 pub type Seed = Int where 1 <= it <= 999_999
 
-pub type Stage = studio | voyage | wedding | gallery
+pub type Stage = dock | studio | voyage | wedding | gallery
 
 pub type Season {
   pub readonly seed: Seed,
@@ -21,8 +21,10 @@ pub type Season {
   pub readonly stage: Stage = :studio,
 }
   claim @commissions.size == commission_count and 0 <= @index < commission_count
+  // The first commission has no dock, and nothing is painted at the others.
+  claim @stage != :dock or (@index > 0 and is_unbegun(@commissions[@index]))
   // Only a finished portrait leaves the studio.
-  claim @stage == :studio or @commissions[@index].portrait.is_finished()
+  claim @stage is :dock | :studio or @commissions[@index].portrait.is_finished()
   claim every earlier in 0..@index { @commissions[earlier].portrait.is_finished() }
   claim @stage != :gallery or @index == commission_count - 1
   // A commission that hasn't been reached is still a true likeness.
@@ -54,17 +56,19 @@ spec fn changes_only_the_easel(earlier: Season, later: Season) -> Bool {
   }
 }
 
-// Each commission has a studio, a voyage and a wedding, in that order, and the gallery comes last.
+// Each commission has a dock, a studio, a voyage and a wedding, in that order, and the gallery
+// comes last. A season starts with the first dock behind it.
 spec fn stages_passed(season: Season) -> Int {
-  3 * season.index + match season.stage {
-    :studio => 0
-    :voyage => 1
-    :wedding => 2
-    :gallery => 3
+  4 * season.index + match season.stage {
+    :dock => 0
+    :studio => 1
+    :voyage => 2
+    :wedding => 3
+    :gallery => 4
   }
 }
 
-spec fn weddings_held(season: Season) -> Int { (stages_passed(season) + 1) / 3 }
+spec fn weddings_held(season: Season) -> Int { (stages_passed(season) + 1) / 4 }
 
 // The ships get more crowded as the pay gets better.
 table others_aboard(number: Rate) -> List<Role> {
@@ -105,29 +109,37 @@ pub fn Season.purse(self) -> Int {
   claim result >= 0
   claim never panics
 
-  judged_count = if @stage is :studio | :voyage { @index } else { @index + 1 }
+  judged_count = if @stage is :dock | :studio | :voyage { @index } else { @index + 1 }
   @commissions[..judged_count].sum(commission => commission.earnings())
 }
 
 pub fn Season.touch(edit self) {
   claim @index == old @index and @stage == old @stage and @purse() == old @purse()
-  claim is_touched_once(old @commission(), @commission())
-  claim @commission().fee() == old @commission().fee() + worth_of_a_touch(old @commission())
+  claim if @stage == :dock {
+    identical(self, old self)
+  } else {
+    is_touched_once(old @commission(), @commission())
+      and @commission().fee() == old @commission().fee() + worth_of_a_touch(old @commission())
+  }
 
-  @commissions[@index].touch()
+  if @stage != :dock { @commissions[@index].touch() }
 }
 
 pub fn Season.move_on(edit self) {
   claim @index == old @index and @stage == old @stage and @purse() == old @purse()
-  claim has_moved_on(old @commission(), @commission())
+  claim if @stage == :dock {
+    identical(self, old self)
+  } else {
+    has_moved_on(old @commission(), @commission())
+  }
 
-  @commissions[@index].move_on()
+  if @stage != :dock { @commissions[@index].move_on() }
 }
 
 // Goes on to the next stage, but only from the one that is named, so asking twice does no harm.
 pub fn Season.leave(edit self, stage: Stage) {
-  spec may_leave =
-    stage == old @stage and stage != :gallery and old @commission().portrait.is_finished()
+  spec is_ready = stage == :dock or old @commission().portrait.is_finished()
+  spec may_leave = stage == old @stage and stage != :gallery and is_ready
   claim @commissions == old @commissions
   claim if may_leave {
     stages_passed(self) == stages_passed(old self) + 1
@@ -141,12 +153,13 @@ pub fn Season.leave(edit self, stage: Stage) {
 
   if stage != @stage { return }
   match stage {
+    :dock => @stage = :studio
     :studio => if @commission().portrait.is_finished() { @stage = :voyage }
     :voyage => @stage = :wedding
     :wedding if @is_last() => @stage = :gallery
     :wedding => {
       @index += 1
-      @stage = :studio
+      @stage = :dock
     }
     :gallery => {}
   }

@@ -36,6 +36,7 @@ test "an honest painter earns five retainers, and a shameless one nothing" (seed
   for (touches, purse) in [(0, 125), (100, 0)] {
     var season = Season(seed)
     for _ in 0..5 {
+      season.leave(:dock)
       paint(edit season, touches)
       for stage in [Stage.studio, Stage.voyage, Stage.wedding] { season.leave(stage) }
     }
@@ -48,4 +49,17 @@ test "an honest painter earns five retainers, and a shameless one nothing" (seed
 test "each passion is for the feature with the most ▲ marks, and a tie goes to the last" {
   expect Season(1).commissions.map(commission => commission.passion)
     == [none, some(Feature.mouth), some(Feature.mouth), some(Feature.brow), some(Feature.nose)]
+}
+
+fn at_second_dock(touches: Int, seed: Seed = 1) -> Season {
+  var season = Season(seed)
+  paint(edit season, touches)
+  for stage in [Stage.studio, Stage.voyage, Stage.wedding] { season.leave(stage) }
+  season
+}
+
+test "nothing can be painted at the dock" {
+  var season = at_second_dock(25)
+  paint(edit season, 5)
+  expect season.stage == :dock and season == at_second_dock(25)
 }

@@ -14,7 +14,11 @@ import ./words
 pub view Studio() {
   <div class="studio" style.--pin-rows={pin_row_count(game.commission)}>
     <div class="desk">
-      <Letter commission={game.commission} people={game.people}/>
+      <Letter
+        commission={game.commission}
+        people={game.people}
+        current={game.commission.portrait.current()}
+      />
       <Apprentice commission={game.commission} people={game.people}/>
     </div>
     <section class="easel" aria-label="The easel">
