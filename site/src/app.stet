@@ -23,6 +23,10 @@ claim never uses Season.move_on except [game.end_stroke]
 claim never uses Commission.touch except [game.flatter, maestro.paint]
 claim never uses Commission.move_on except [game.end_stroke, maestro.paint]
 
+// Only the dock's button pays anyone, and the Maestro pays only in a copy.
+claim never uses Season.bribe except [game.leave_dock]
+claim never uses Commission.bribe except [game.leave_dock, maestro.paint]
+
 view Page() {
   <main class="dark" on.keydown={hear_key(event)} on.keyup={game.release(:key(event.code))}>
     if game.has_begun { <Masthead/> }

@@ -31,8 +31,15 @@
 h2.plaque { z-index: 1; grid-area: view; place-self: start; margin: 0.4rem; color: var(--ink); font-size: clamp(0.8rem, 2.4vmin, 1.15rem) }
 
 ul { display: flex; grid-area: crowd; justify-content: center; gap: max(2px, 1.2% - 4px); margin: 0; padding: 0.4rem max(0px, 2% - 8px); list-style: none }
-ul :global(.passenger) { container-type: inline-size; flex: 0 1 8.6rem }
+ul :global(.passenger) { container-type: inline-size; position: relative; flex: 0 1 8.6rem }
 ul :global(.passenger svg) { max-height: clamp(3.9rem, 50dvh - 6.4rem, 11rem) }
+
+.choice { display: block; width: 100%; min-height: 0; padding: 0; border-radius: 0; background: var(--highlight); color: var(--ink); font-size: clamp(0.63rem, 22cqw, 0.88rem); font-weight: 700; line-height: 1.6; text-align: center; outline: none }
+.choice::after { content: ""; position: absolute; inset: 0 }
+.choice:disabled { background: none; color: var(--faded-ink); font-style: italic; font-weight: 400; opacity: 1 }
+.choice[aria-pressed="true"] { background: var(--bad); color: white }
+ul :global(.passenger):has([aria-pressed="true"]) { box-shadow: 0 0 0 3px var(--bad); z-index: 1 }
+ul :global(.passenger):has(:focus-visible) { outline: 3px solid white; z-index: 2 }
 
 /* A narrow card has the short names. */
 @container (width < 7.5rem) {
@@ -44,6 +51,7 @@ ul :global(.passenger svg) { max-height: clamp(3.9rem, 50dvh - 6.4rem, 11rem) }
 
 .offer { display: grid; grid-template-columns: minmax(0, 1fr) 19rem; align-items: center; gap: 0.6rem 1rem; line-height: 1.25 }
 .passion { color: var(--gold); font-weight: 700 }
+.refusal { color: #ff9a88 }
 button.grand { padding-inline: 0.4rem; font-size: 1.15rem }
 
 @media (max-width: 68rem) {

@@ -5,6 +5,7 @@ import ./face { feature_count }
 import ./people { People }
 import ./progress
 import ./season { Stage }
+import ./ship { Role }
 import ./sound
 
 pub var has_begun = false
@@ -45,6 +46,27 @@ fn leave(stage: Stage) {
   if @season.is_last() {
     purse = @season.purse()
     @best_purse.change(best => best = max(best, purse))
+  }
+}
+
+// Whoever is to be paid to stay ashore. It costs nothing until the dock is left.
+pub var choice: Role? = none
+
+// So the button never offers a bribe that would be refused.
+tested claim if @choice is some(role) { @season.can_bribe(role) }
+
+pub fn choose(role: Role) {
+  if settle.running or not @season.can_bribe(role) { return }
+  @choice = if @choice == role { none } else { some(role) }
+}
+
+pub fn leave_dock() {
+  if settle.running { return }
+  if @choice.take() is some(role) {
+    progress.bribe(role)
+    settle()
+  } else {
+    leave(:dock)
   }
 }
 

@@ -1,5 +1,8 @@
 .passengers { display: grid; grid-template-columns: minmax(0, 1fr); gap: 0.6rem; align-content: center }
 
+header { display: flex; flex-wrap: wrap; justify-content: center; align-items: baseline; gap: 0 0.8rem }
+.ashore { font-size: 0.92rem }
+
 ul {
   display: flex;
   flex-wrap: wrap;
@@ -59,6 +62,7 @@ b { font-size: 0.8em }
 /* On a phone, everyone fits in one row above the easel. */
 @media (max-width: 44rem) {
   .passengers { gap: 0.25rem }
+  header { display: contents }
   h2 { position: absolute; clip-path: inset(50%) }
   ul, .crowd-4 { flex-wrap: nowrap; gap: 0.2rem; padding: 0 }
   .passenger, .crowd-4 .passenger { width: 4.2rem }

@@ -9,7 +9,12 @@ import ./words
 
 pub view Passengers(commission: Commission, people: People) {
   <section class="passengers" aria-labelledby="aboard">
-    <h2 id="aboard">"Sailing with the portrait"</h2>
+    <header>
+      <h2 id="aboard">"Sailing with the portrait"</h2>
+      if commission.ashore is some(role) {
+        <p class="ashore">"{people.label(role)} stays ashore."</p>
+      }
+    </header>
     <ul class="crowd-{commission.ship.passengers.size}">
       for place, passenger in commission.ship.passengers {
         <Card

@@ -64,3 +64,20 @@ pub fn leave_wedding(tab: BrowserTab) {
   go_on(tab)
   if tab.is_visible("Let them all sail") { go_on(tab) }
 }
+
+pub fn each_feature(touches: Int) -> List<Int> { List.filled(6, touches) }
+
+// With these touches, the purse is 175.
+pub fn reach_second_dock(first: [Int] = each_feature(25), seed: Int = 1) -> BrowserTab {
+  tab = begin(seed: seed)
+  deliver(tab, first)
+  go_on(tab)
+  tab
+}
+
+// Pays this passenger at the dock, and waits until the studio has settled.
+pub fn bribe(tab: BrowserTab, role: Str) {
+  tab.click("Choose the {role}")
+  tab.click(css(".grand"))
+  wait(1s)
+}

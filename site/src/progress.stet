@@ -1,11 +1,13 @@
 // Holds the season that is being played. Only this file can change it, so the rest of the page has
-// just these four moves. The first three are methods, which are proved never to go back.
+// just these five moves. The first four are methods, which are proved never to go back.
 import router
 import ./face { Feature }
 import ./season { Season, Seed, Stage }
+import ./ship { Role }
 
 pub var season = Season(invited_seed() else random_seed())
 
+pub fn bribe(role: Role) { @season.bribe(role) }
 pub fn touch() { @season.touch() }
 pub fn move_on() { @season.move_on() }
 pub fn leave(stage: Stage) { @season.leave(stage) }
@@ -48,6 +50,8 @@ fn goes_forward(earlier: Season, later: Season) -> Bool {
   if later.seed != earlier.seed { return false }
   if (later.index, Int(later.stage)) < (earlier.index, Int(earlier.stage)) { return false }
   for index, commission in earlier.commissions {
+    is_docked = index == earlier.index and earlier.stage == :dock
+    if later.commissions[index].ship != commission.ship and not is_docked { return false }
     (was, now) = (commission.portrait, later.commissions[index].portrait)
     for feature in Feature.all {
       is_kept = now.is_painted(feature) and now.face.level(feature) == was.face.level(feature)

@@ -2,7 +2,7 @@
 import random
 import ./casting
 import ./commission {
-  Commission, Rate, follows, has_moved_on, is_touched_once, is_unbegun, worth_of_a_touch,
+  Commission, Rate, follows, has_moved_on, has_same_terms, is_touched_once, is_unbegun, worth_of_a_touch,
 }
 import ./reading { most_threatened }
 import ./ship { Role }
@@ -21,14 +21,14 @@ pub type Season {
   pub readonly stage: Stage = :studio,
 }
   claim @commissions.size == commission_count and 0 <= @index < commission_count
-  // The first commission has no dock, and nothing is painted at the others.
-  claim @stage != :dock or (@index > 0 and is_unbegun(@commissions[@index]))
+  // The first commission has no dock, and the others end with the first bribe or before any paint.
+  claim @stage != :dock or (@index > 0 and is_as_dealt(@commissions[@index]))
   // Only a finished portrait leaves the studio.
   claim @stage is :dock | :studio or @commissions[@index].portrait.is_finished()
   claim every earlier in 0..@index { @commissions[earlier].portrait.is_finished() }
   claim @stage != :gallery or @index == commission_count - 1
-  // A commission that hasn't been reached is still a true likeness.
-  claim every later in @index + 1..commission_count { is_unbegun(@commissions[later]) }
+  // A commission that hasn't been reached is still a true likeness, and nobody in it has been paid.
+  claim every later in @index + 1..commission_count { is_as_dealt(@commissions[later]) }
   // Flattering everything to the limit always weds the wrong person.
   claim every commission in @commissions {
     not commission.ship.recognizes_sitter(commission.portrait.ideal)
@@ -37,21 +37,35 @@ pub type Season {
   claim every i, commission in @commissions { (commission.passion is none) == (i == 0) }
   // The marks on the passengers rely on this.
   claim every commission in @commissions { casting.is_extreme(commission.portrait.ideal) }
-  // No method, even one that's added later, repaints a feature or changes a ship or its terms.
+  // A painter never owes money.
+  claim fees_paid(self) >= bribes_paid(self)
+  // No method, even one that's added later, repaints a feature or changes the terms. Nor does any
+  // change who sails, except at that ship's dock.
   claim every method { @seed == old @seed and keeps_the_past(old self, self) }
   claim every method { changes_only_the_easel(old self, self) }
-  // None goes back a stage or skips one, and none takes money from the purse.
+  // None goes back a stage or skips one, and only a bribe at the dock takes money from the purse.
   claim every method { 0 <= stages_passed(self) - stages_passed(old self) <= 1 }
-  claim every method { @purse() >= old @purse() }
+  claim every method { old @stage == :dock or @purse() >= old @purse() }
 
-spec fn keeps_the_past(earlier: Season, later: Season) -> Bool {
-  every i in 0..commission_count { follows(earlier.commissions[i], later.commissions[i]) }
+spec fn is_as_dealt(commission: Commission) -> Bool {
+  is_unbegun(commission) and commission.ashore is none
 }
 
-// Only the current commission can change, and only while it's in the studio.
+spec fn keeps_the_past(earlier: Season, later: Season) -> Bool {
+  every i in 0..commission_count {
+    if i == earlier.index and earlier.stage == :dock {
+      has_same_terms(earlier.commissions[i], later.commissions[i])
+        and is_unbegun(later.commissions[i])
+    } else {
+      follows(earlier.commissions[i], later.commissions[i])
+    }
+  }
+}
+
+// Only the current commission can change, and only at the dock or in the studio.
 spec fn changes_only_the_easel(earlier: Season, later: Season) -> Bool {
   every i in 0..commission_count {
-    (i == earlier.index and earlier.stage == :studio)
+    (i == earlier.index and earlier.stage is :dock | :studio)
       or later.commissions[i] == earlier.commissions[i]
   }
 }
@@ -69,6 +83,14 @@ spec fn stages_passed(season: Season) -> Int {
 }
 
 spec fn weddings_held(season: Season) -> Int { (stages_passed(season) + 1) / 4 }
+
+spec fn fees_paid(season: Season) -> Int {
+  season.commissions[..weddings_held(season)].sum(commission => commission.earnings())
+}
+
+spec fn bribes_paid(season: Season) -> Int {
+  season.commissions.sum(commission => commission.bribe_paid())
+}
 
 // The ships get more crowded as the pay gets better.
 table others_aboard(number: Rate) -> List<Role> {
@@ -105,12 +127,43 @@ pub fn Season.is_last(self) -> Bool { @index == commission_count - 1 }
 
 // A fee reaches the purse at the wedding, so the purse doesn't give the verdict away.
 pub fn Season.purse(self) -> Int {
-  claim result == @commissions[..weddings_held(self)].sum(commission => commission.earnings())
+  claim result == fees_paid(self) - bribes_paid(self)
   claim result >= 0
   claim never panics
 
   judged_count = if @stage is :dock | :studio | :voyage { @index } else { @index + 1 }
-  @commissions[..judged_count].sum(commission => commission.earnings())
+  fees = @commissions[..judged_count].sum(commission => commission.earnings())
+  fees - @commissions.sum(commission => commission.bribe_paid())
+}
+
+pub fn Season.can_afford_bribe(self) -> Bool { @purse() >= @commission().price() }
+
+pub fn Season.can_bribe(self, role: Role) -> Bool {
+  claim result == (
+    @stage == :dock
+      and @purse() >= 40 * @commission().rate
+      and role != :sitter
+      and @commission().ship.passengers.any(other => other.role == role)
+      and not @commission().ship.without(role).recognizes_sitter(@commission().portrait.ideal)
+  )
+
+  @stage == :dock and @can_afford_bribe() and @commission().can_buy(role)
+}
+
+// Pays this passenger to stay ashore and goes on to the studio, or else does nothing.
+pub fn Season.bribe(edit self, role: Role) {
+  claim if old @can_bribe(role) {
+    @index == old @index
+      and @stage == :studio
+      and @commission().ashore == role
+      and @purse() == old @purse() - 40 * @commission().rate
+  } else {
+    identical(self, old self)
+  }
+
+  if not @can_bribe(role) { return }
+  @commissions[@index].bribe(role)
+  @stage = :studio
 }
 
 pub fn Season.touch(edit self) {

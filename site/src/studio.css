@@ -4,6 +4,7 @@
   --pin-row-height: 1.15rem;
   --gauge-height: calc(1.95rem + max(var(--pin-rows), 3) * var(--pin-row-height));
   --free-height: calc(100dvh - var(--gauge-height));
+  position: relative;
   display: grid;
   grid-template-columns: minmax(16rem, 19.5rem) minmax(20rem, 1fr) minmax(23rem, 26rem);
   align-items: center;
@@ -87,6 +88,7 @@ figcaption { z-index: 1; min-width: 11rem; margin-top: -1.1rem; font-size: 1.15r
   figcaption { min-width: 9rem; margin-top: -0.7rem; font-size: 1rem }
   .easel { gap: 0.3rem }
   .controls { min-height: 0 }
+  .studio :global(.ashore) { position: absolute; inset: auto 0 -0.8rem; text-align: center }
 }
 
 /* These are the screens that are too short for the layouts above, with the fullest ship, the tallest
@@ -121,7 +123,7 @@ figcaption { z-index: 1; min-width: 11rem; margin-top: -1.1rem; font-size: 1.15r
     gap: 0.25rem 0.8rem;
   }
 
-  .desk, .easel, .controls, .studio :global(.passengers) { display: contents }
+  .desk, .easel, .controls, .studio :global(.passengers), .studio :global(.passengers header) { display: contents }
   figure { grid-area: canvas }
   .canvas { width: var(--canvas-width) }
   figcaption { min-width: 8.5rem; margin-top: -0.7rem; padding: 0 0.3rem; font-size: 0.92rem; white-space: nowrap }
@@ -132,6 +134,7 @@ figcaption { z-index: 1; min-width: 11rem; margin-top: -1.1rem; font-size: 1.15r
   button.grand { grid-area: button; min-height: 2.8rem; padding: 0 0.5rem; font-size: 1.1rem }
   .hint { grid-area: hint; margin-top: 0.5rem }
   .studio :global(.legend) { grid-area: legend }
+  .studio :global(.ashore) { position: absolute; inset: auto 0 -0.8rem; text-align: center }
   .studio :global(.letter) { grid-area: letter; justify-self: center; max-width: 24rem; margin: 0.8rem 0.4rem }
 
   .studio :global(.apprentice) {
