@@ -22,6 +22,7 @@
 [role="status"] { display: grid; gap: 0.4rem }
 h2 { color: inherit; font-size: 1.5rem; font-style: normal; font-weight: 700; line-height: 1.15; text-wrap: balance }
 .payment { font-size: 1.2rem; font-weight: 700 }
+.reckoning { font-style: italic }
 .paid { color: var(--good) }
 .lost { color: var(--bad) }
 .link { justify-self: center; color: var(--faded-ink); text-decoration: underline }

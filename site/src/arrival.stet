@@ -61,6 +61,15 @@ view Verdict(commission: Commission, people: People) {
   } else {
     <p class="payment lost">"You lose your fee of {commission.fee().with_commas()} crowns."</p>
   }
+  if commission.ashore is some(role) {
+    <p class="reckoning">
+      if commission.is_saved_by_bribe() {
+        "Money well spent: {people.name(role)} would have been wed."
+      } else {
+        "Your {commission.bribe_paid()} crowns bought nothing."
+      }
+    </p>
+  }
 }
 
 view Rival(commission: Commission, people: People) {

@@ -1,7 +1,7 @@
 import test_tabs { css, wait }
 import ./face { Face }
 import ./measuring { drawn_face, shows }
-import ./playing { begin, deliver, gains, go_on, leave_wedding, paint }
+import ./playing { begin, bribe, deliver, gains, go_on, leave_wedding, paint, reach_second_dock }
 import ./season { Season }
 import ./ship { Passenger }
 
@@ -171,4 +171,52 @@ test "on the fullest ship everyone has their own pin and doubts, and only the go
 
   go_on(tab)
   expect shows(tab, ".blunder .spouse", Passenger { role: :goat, face: goat })
+}
+
+const reckoning = css(".reckoning")
+
+test "a bribe that saves the wedding is well spent, and makes no difference to the Maestro" {
+  set_time_limit(120s)
+  paid = reach_second_dock()
+  bribe(paid, "cook")
+  expect paid.texts(purse) == ["Purse: 95"]
+  paint(paid, [40, 0, 0, 0, 0, 40], pace: 45ms)
+  go_on(paid)
+  expect paid.count(reckoning) == 0
+  go_on(paid)
+  expect paid.texts(css(".tally .name")) == ["Infanta Isaura ♥", "The cousin", "The captain"]
+  expect paid.texts(doubts) == ["3,200", "4,500", "8,593"]
+  expect paid.is_visible("You are paid 185 crowns.") and paid.texts(purse) == ["Purse: 280"]
+  expect paid.texts(reckoning) == ["Money well spent: the cook would have been wed."]
+  rival = paid.texts(css(".rival"))
+  paid.close()
+
+  unpaid = reach_second_dock()
+  go_on(unpaid)
+  deliver(unpaid, [40, 0, 0, 0, 0, 40], pace: 45ms)
+  expect unpaid.texts(css(".greeted .name, .greeted .doubts")) == ["The cook ♥", "427"]
+  expect unpaid.texts(purse) == ["Purse: 175"] and unpaid.count(reckoning) == 0
+  expect unpaid.texts(css(".rival")) == rival
+}
+
+test "a bribe buys nothing if the sitter would have been wed anyway" {
+  set_time_limit(120s)
+  tab = reach_second_dock(first: [0, 55, 0, 0, 0, 0])
+  bribe(tab, "cook")
+  deliver(tab, [0, 0, 0, 0, 0, 0])
+  expect tab.texts(headline) == ["Archduke Pomfret marries Infanta Isaura!"]
+  expect tab.texts(purse) == ["Purse: 25"]
+  expect tab.texts(reckoning) == ["Your 80 crowns bought nothing."]
+}
+
+// The cook would have had only 2,491 doubts.
+test "nor if another wrong person is wed" {
+  set_time_limit(120s)
+  tab = reach_second_dock()
+  bribe(tab, "cook")
+  deliver(tab, [56, 0, 0, 0, 40, 40], pace: 45ms)
+  expect tab.texts(headline) == ["Archduke Pomfret marries the cousin!"]
+  expect tab.texts(doubts)[..2] == ["6,336", "2,836"]
+  expect tab.is_visible("You lose your fee of 457 crowns.") and tab.texts(purse) == ["Purse: 95"]
+  expect tab.texts(reckoning) == ["Your 80 crowns bought nothing."]
 }

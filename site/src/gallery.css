@@ -14,7 +14,9 @@ li { display: grid; justify-items: center; align-content: start; width: max(8.6r
 .outcome { display: flex; align-items: center; gap: 0.5rem; margin-top: 0.5rem; line-height: 1.2; text-align: left }
 .outcome p { display: grid }
 .outcome b { color: var(--gold) }
-.blunder b { color: #ff9a88 }
+.bribe { margin-top: 0.3rem; line-height: 1.2 }
+.bribe b { white-space: nowrap }
+.blunder b, .bribe b { color: #ff9a88 }
 .spouse { flex: none; width: 2.8rem; border-radius: 1.4rem 1.4rem 0.2rem 0.2rem; background: var(--paper) }
 
 dl { display: flex; justify-content: center; gap: clamp(1.4rem, 5vw, 3.5rem); margin: 0 }

@@ -67,6 +67,9 @@ view Exhibit(commission: Commission, people: People) {
         <b>"{commission.earnings().with_commas()} crowns"</b>
       </p>
     </div>
+    if commission.ashore is some(role) {
+      <p class="bribe">"Paid {people.name(role)} " <b>"−{commission.bribe_paid()} crowns"</b></p>
+    }
   </li>
 }
 

@@ -1,5 +1,5 @@
 import test_tabs { BrowserTab, css, wait }
-import ./playing { begin, deliver, go_on, leave_wedding }
+import ./playing { begin, bribe, deliver, each_feature, go_on, leave_wedding }
 import ./season { Season }
 
 with test_tabs
@@ -110,4 +110,47 @@ test "the address stops naming a friend's season once a new one is begun" {
   expect tab.address() == "/?season=1"
   tab.click("Paint a new season")
   expect tab.address() == "/"
+}
+
+// Gives every feature 25 touches and bribes nobody, as far as the fifth dock.
+fn reach_last_dock() -> BrowserTab {
+  tab = begin()
+  for index, fee in [175, 425, 625, 825] {
+    if index > 0 { go_on(tab) }
+    deliver(tab, each_feature(25), pace: 50ms - 5ms * index)
+    expect tab.is_visible("You are paid {fee} crowns.")
+    expect tab.has_text(css(".rival p"), "after paying") == (index == 1)
+    go_on(tab)
+    expect tab.has_text(css(".passion"), ["mouth", "mouth", "brow", "nose"][index])
+  }
+
+  expect tab.texts(css(".purse")) == ["Purse: 2,050"]
+  tab
+}
+
+test "25 touches on every feature of season 1 earn 3,075 crowns" {
+  set_time_limit(120s)
+  tab = reach_last_dock()
+  go_on(tab)
+  deliver(tab, each_feature(25), pace: 30ms)
+  expect tab.is_visible("You are paid 1,025 crowns.")
+  expect tab.texts(css(".purse")) == ["Purse: 3,075"]
+}
+
+test "a bribe hangs under its portrait, and comes off both the purse and the best" {
+  set_time_limit(120s)
+  tab = reach_last_dock()
+  bribe(tab, "goat")
+  deliver(tab, each_feature(70), pace: 30ms)
+  expect tab.is_visible("Margravine Grizelda marries the cousin!")
+  expect tab.is_visible("You lose your fee of 2,435 crowns.")
+  expect tab.has_text(css(".rival p"), "after paying the goat 200")
+  go_on(tab)
+  expect tab.texts(css(".gallery li b"))
+    == ["175 crowns", "425 crowns", "625 crowns", "825 crowns", "0 crowns", "−200 crowns"]
+  expect tab.texts(css("li:nth-child(5) .bribe")) == ["Paid the goat −200 crowns"]
+  figures = tab.texts(css("dd"))
+  expect figures[0] == "1,850" and figures[2] == "1,850"
+  tab.reload()
+  expect tab.is_visible("Your best purse is 1,850 crowns.")
 }
