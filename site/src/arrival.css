@@ -4,7 +4,7 @@
   align-content: start;
   align-items: start;
   gap: 0.9rem 1.8rem;
-  width: min(100%, max(58rem, (100dvh - 26rem) * 3.75));
+  width: min(100%, max(58rem, (100dvh - 29.5rem) * 3.75));
   margin-inline: auto;
 }
 
@@ -29,18 +29,32 @@ h2 { color: inherit; font-size: 1.5rem; font-style: normal; font-weight: 700; li
 .verdict button:focus-visible { outline-color: var(--ink) }
 
 .rival {
-  display: flex;
+  display: grid;
+  grid-template: "miniature words" "miniature touches" / auto minmax(0, 1fr);
   align-items: center;
-  gap: 0.8rem;
+  gap: 0.2rem 0.8rem;
   padding-top: 0.7rem;
   border-top: 1px solid #33211a33;
   color: var(--faded-ink);
   text-align: left;
 }
 
-.miniature { flex: none; width: 4.6rem }
+.miniature { grid-area: miniature; width: 4.6rem }
+.touches { grid-area: touches; width: 100%; font-variant-numeric: tabular-nums lining-nums }
+th, td { height: auto; padding: 0 0.1rem; border-color: #33211a33; color: var(--ink); font-size: 0.88rem; font-weight: 400; line-height: 1.3; text-align: center }
+th:first-child { text-align: left }
+thead th { color: var(--faded-ink); font-style: italic }
 
 @media (max-width: 60rem) {
   .arrival { grid-template-columns: minmax(0, 1fr) }
   .arrival :global(.tally) { order: 1 }
+}
+
+@media (max-width: 27rem) {
+  .rival { grid-template-areas: "miniature words" "touches touches" }
+}
+
+/* The page scrolls to the button as it takes the focus, so that has to be near the verdict. */
+@media (max-width: 60rem) and (max-height: 52rem), (max-height: 30rem) {
+  .rival { order: 1; margin-top: 0.3rem }
 }

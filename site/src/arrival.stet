@@ -6,6 +6,7 @@ import ./harbor { Harbor }
 import ./maestro
 import ./painting { Painting }
 import ./people { People }
+import ./portrait { Portrait }
 import ./tally { Tally }
 import ./words
 
@@ -91,5 +92,24 @@ view Rival(commission: Commission, people: People) {
       "."
       if commission.profit() > @his.profit() { " He is not taking it well." }
     </p>
+    <table class="touches">
+      <thead>
+        <tr>
+          <th scope="col">"Touches"</th>
+          for feature in Feature.all { <th scope="col">{feature.name}</th> }
+        </tr>
+      </thead>
+      <tbody>
+        <Touches painter="You" portrait={commission.portrait}/>
+        <Touches painter="Maestro" portrait={@his.portrait}/>
+      </tbody>
+    </table>
   </div>
+}
+
+view Touches(painter: Str, portrait: Portrait) {
+  <tr>
+    <th scope="row">{painter}</th>
+    for feature in Feature.all { <td>{portrait.flattery_of(feature)}</td> }
+  </tr>
 }

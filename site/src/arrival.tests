@@ -109,6 +109,16 @@ test "the Maestro's portrait and fee are shown beside the player's" {
   expect tab.count(css(".miniature .eyes[rx='3.5']")) == 2
 }
 
+test "his touches of each feature are set beside the player's, from the first wedding on" {
+  tab = begin()
+  deliver(tab, [1, 2, 3, 4, 5, 6])
+  expect tab.texts(css(".touches :is(th, td)")) == [
+    "Touches", "brow", "eyes", "nose", "ears", "mouth", "neck",
+    "You", "1", "2", "3", "4", "5", "6",
+    "Maestro", "59", "67", "68", "64", "57", "6",
+  ]
+}
+
 // Without the captain, his fee is 937.
 test "the wedding names whoever the Maestro paid, and takes that from what he earned" {
   tab = begin()
@@ -174,6 +184,7 @@ test "on the fullest ship everyone has their own pin and doubts, and only the go
 }
 
 const reckoning = css(".reckoning")
+const his_work = css(".rival p, .touches tbody tr:last-child")
 
 test "a bribe that saves the wedding is well spent, and makes no difference to the Maestro" {
   set_time_limit(120s)
@@ -188,7 +199,8 @@ test "a bribe that saves the wedding is well spent, and makes no difference to t
   expect paid.texts(doubts) == ["3,200", "4,500", "8,593"]
   expect paid.is_visible("You are paid 185 crowns.") and paid.texts(purse) == ["Purse: 280"]
   expect paid.texts(reckoning) == ["Money well spent: the cook would have been wed."]
-  rival = paid.texts(css(".rival"))
+  rival = paid.texts(his_work)
+  expect rival.size == 2
   paid.close()
 
   unpaid = reach_second_dock()
@@ -196,7 +208,7 @@ test "a bribe that saves the wedding is well spent, and makes no difference to t
   deliver(unpaid, [40, 0, 0, 0, 0, 40], pace: 45ms)
   expect unpaid.texts(css(".greeted .name, .greeted .doubts")) == ["The cook ♥", "427"]
   expect unpaid.texts(purse) == ["Purse: 175"] and unpaid.count(reckoning) == 0
-  expect unpaid.texts(css(".rival")) == rival
+  expect unpaid.texts(his_work) == rival
 }
 
 test "a bribe buys nothing if the sitter would have been wed anyway" {

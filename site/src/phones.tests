@@ -1,5 +1,5 @@
 import test_tabs { css, open_blank_tab }
-import ./playing { begin, brush, go_on }
+import ./playing { begin, bribe, brush, deliver, go_on, reach_second_dock }
 
 with test_tabs
 
@@ -34,4 +34,19 @@ test "a device with only a touch screen isn't told to hold Space" {
   phone.visit("/?season=1")
   go_on(phone)
   expect phone.texts(css(".hint")) == ["A quick tap leaves a feature as it is."]
+}
+
+test "the wedding's verdict is on the screen with its button, and its table isn't too wide" {
+  set_time_limit(120s)
+  (width, height) = each((320, 550), (660, 360), (1280, 720))
+  tab = reach_second_dock()
+  tab.resize(width, height)
+  bribe(tab, "cook")
+  deliver(tab, [40, 0, 0, 0, 0, 40], pace: 45ms)
+  for target in [".verdict h2", ".reckoning", ".grand"] {
+    box = tab.bounding_box(css(target))
+    expect box.y >= 0.0 and box.y + box.height <= F64(height)
+  }
+
+  for target in ["html", ".rival"] { expect not tab.overflows_horizontally(css(target)) }
 }
