@@ -1,5 +1,5 @@
-import test_tabs { css, open_blank_tab }
-import ./playing { begin, bribe, brush, deliver, go_on, reach_second_dock }
+import test_tabs { BrowserTab, css, open_blank_tab }
+import ./playing { begin, bribe, brush, deliver, each_feature, go_on, reach_second_dock }
 
 with test_tabs
 
@@ -49,4 +49,40 @@ test "the wedding's verdict is on the screen with its button, and its table isn'
   }
 
   for target in ["html", ".rival"] { expect not tab.overflows_horizontally(css(target)) }
+}
+
+fn expect_in_sight(tab: BrowserTab, selectors: [Str], width: Int, height: Int) {
+  for selector in selectors {
+    boxes = tab.bounding_boxes(css(selector))
+    expect not boxes.is_empty()
+    for box in boxes {
+      expect box.x >= 0.0 and box.x + box.width <= F64(width)
+      expect box.y >= 0.0 and box.y + box.height <= F64(height)
+    }
+  }
+}
+
+test "a season with a bribe can be played by keyboard alone, on the smallest screens" {
+  set_time_limit(120s)
+  (width, height) = each((320, 550), (660, 360))
+  tab = begin()
+  tab.resize(width, height)
+  deliver(tab, each_feature(25))
+  for index in 1..5 {
+    go_on(tab)
+    expect_in_sight(tab, [".passenger", ".passion", ".price", ".grand"], width, height)
+    if index == 4 {
+      for key in ["shift+tab", "space", "tab"] { tab.press(key) }
+      expect tab.is_focused("Pay the goat 200 crowns")
+    }
+
+    go_on(tab)
+    studio = [".passenger", ".passion", ".canvas", ".plaque", ".gauge", ".apprentice", "#brush"]
+    expect_in_sight(tab, studio, width, height)
+    deliver(tab, each_feature(if index == 4 { 70 } else { 25 }), pace: 50ms - 5ms * index)
+  }
+
+  go_on(tab)
+  figures = tab.texts(css("dd"))
+  expect figures[0] == "1,850" and figures[2] == "1,850"
 }

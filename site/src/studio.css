@@ -25,10 +25,14 @@ figure { position: relative; display: grid; justify-items: center }
   background: var(--bad);
   box-shadow: 0 0.1rem 0.2rem #0008;
   color: white;
-  font-size: clamp(0.75rem, 2.2vmin, 1rem);
+  font-size: 0.75rem;
   font-weight: 700;
   line-height: 1.4;
   white-space: nowrap;
+}
+
+@media (min-width: 44rem) and (min-height: 38rem) {
+  .passion { font-size: 1rem }
 }
 
 .canvas {
