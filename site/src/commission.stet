@@ -32,6 +32,9 @@ pub type Commission {
   } else {
     @ship == @dealt
   }
+  // Only someone who came to the dock is paid.
+  claim @ashore is none
+    or (@passion is not none and @dealt.passengers.any(it => it.role == @ashore))
   // Whoever stays ashore, flattering everything to the limit doesn't wed the sitter.
   claim @ashore is none or not @ship.recognizes_sitter(@portrait.ideal)
 

@@ -64,10 +64,32 @@ pub proof fn marks_are_true(earlier: Commission, later: Commission, face: Face, 
   } else {
     lead_over(face, later) > lead_over(face, earlier)
   }
+
+  proof one_step_shifts_lead(
+    earlier.portrait.face,
+    later.portrait.face,
+    face,
+    earlier.ship.sitter(),
+    quirk.feature,
+  )
+}
+
+// A step in one feature changes a lead by twice the gap between the two faces in that feature.
+proof fn one_step_shifts_lead(from: Face, to: Face, face: Face, sitter: Face, feature: Feature) {
+  require every other: Feature { other == feature or to.level(other) == from.level(other) }
+
+  spec shift = doubts(to, face) - doubts(to, sitter) - (doubts(from, face) - doubts(from, sitter))
+  spec gap = face.level(feature) - sitter.level(feature)
+  claim if to.level(feature) == from.level(feature) + 1 { shift == -2 * gap }
+  claim if to.level(feature) == from.level(feature) - 1 { shift == 2 * gap }
 }
 
 // How many passengers have a ▲ for this feature.
 fn threat_count(commission: Commission, feature: Feature) -> Int {
+  claim if is_extreme(commission.portrait.ideal) {
+    result == count_more_appealing(commission.ship, commission.portrait.ideal, feature)
+  }
+
   commission.ship.passengers.count(passenger => {
     quirks(commission, passenger).any(quirk => quirk.feature == feature and quirk.is_threat)
   })
@@ -75,7 +97,9 @@ fn threat_count(commission: Commission, feature: Feature) -> Int {
 
 // The feature with the most ▲ marks. A tie goes to the one that's painted last.
 pub fn most_threatened(commission: Commission) -> Feature {
-  claim is_most_threatened(result, commission)
+  claim if is_extreme(commission.portrait.ideal) {
+    is_most_threatened(result, commission.ship, commission.portrait.ideal)
+  }
 
   var most = Feature.brow
   for feature in Feature.all {
@@ -85,9 +109,15 @@ pub fn most_threatened(commission: Commission) -> Feature {
   most
 }
 
-pub spec fn is_most_threatened(feature: Feature, commission: Commission) -> Bool {
+spec fn count_more_appealing(ship: Ship, ideal: Face, feature: Feature) -> Int {
+  ship.passengers.count(
+    it => appeal(it.face, ideal, feature) >= appeal(ship.sitter(), ideal, feature) + 10
+  )
+}
+
+pub spec fn is_most_threatened(feature: Feature, ship: Ship, ideal: Face) -> Bool {
   every other: Feature {
-    lead = threat_count(commission, feature) - threat_count(commission, other)
+    lead = count_more_appealing(ship, ideal, feature) - count_more_appealing(ship, ideal, other)
     lead > 0 or (lead == 0 and Int(other) <= Int(feature))
   }
 }

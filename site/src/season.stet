@@ -2,9 +2,10 @@
 import random
 import ./casting
 import ./commission {
-  Commission, Rate, follows, has_moved_on, has_same_terms, is_touched_once, is_unbegun, worth_of_a_touch,
+  Commission, Rate, follows, has_moved_on, has_same_terms, is_touched_once, is_unbegun,
+  worth_of_a_touch,
 }
-import ./reading { most_threatened }
+import ./reading { is_most_threatened, most_threatened }
 import ./ship { Role }
 
 pub const commission_count = 5
@@ -21,7 +22,7 @@ pub type Season {
   pub readonly stage: Stage = :studio,
 }
   claim @commissions.size == commission_count and 0 <= @index < commission_count
-  // The first commission has no dock, and the others end with the first bribe or before any paint.
+  // The first commission has no dock. At the others, nothing is painted or paid until it's left.
   claim @stage != :dock or (@index > 0 and is_as_dealt(@commissions[@index]))
   // Only a finished portrait leaves the studio.
   claim @stage is :dock | :studio or @commissions[@index].portrait.is_finished()
@@ -33,8 +34,13 @@ pub type Season {
   claim every commission in @commissions {
     not commission.ship.recognizes_sitter(commission.portrait.ideal)
   }
-  // Every suitor but the first has a passion.
+  // Every suitor but the first has a passion, for the feature with the most ▲ marks as dealt.
   claim every i, commission in @commissions { (commission.passion is none) == (i == 0) }
+  claim every work in @commissions {
+    if work.passion is some(passion) {
+      is_most_threatened(passion, work.dealt, work.portrait.ideal)
+    }
+  }
   // The marks on the passengers rely on this.
   claim every commission in @commissions { casting.is_extreme(commission.portrait.ideal) }
   // A painter never owes money.
@@ -139,13 +145,12 @@ pub fn Season.purse(self) -> Int {
 pub fn Season.can_afford_bribe(self) -> Bool { @purse() >= @commission().price() }
 
 pub fn Season.can_bribe(self, role: Role) -> Bool {
-  claim result == (
-    @stage == :dock
+  claim result
+    == (@stage == :dock
       and @purse() >= 40 * @commission().rate
       and role != :sitter
       and @commission().ship.passengers.any(other => other.role == role)
-      and not @commission().ship.without(role).recognizes_sitter(@commission().portrait.ideal)
-  )
+      and not @commission().ship.without(role).recognizes_sitter(@commission().portrait.ideal))
 
   @stage == :dock and @can_afford_bribe() and @commission().can_buy(role)
 }
