@@ -1,5 +1,7 @@
 import test_tabs { BrowserTab, css, open_blank_tab, wait }
+import ./measuring { shows }
 import ./playing { begin, bribe, deliver, each_feature, gains, go_on, paint, reach_second_dock }
+import ./season { Season }
 
 with test_tabs
 
@@ -113,6 +115,8 @@ test "whoever is paid has no card, pin or remark, and no place on the ship" {
   tab = reach_second_dock()
   bribe(tab, "cook")
   expect tab.texts(names) == ["Infanta Isaura", "The cousin", "The captain"]
+  sailing = Season(1).commissions[1].ship.passengers.filter(other => other.role != :cook)
+  for i, other in sailing { expect shows(tab, ".passenger:nth-child({i + 1})", other) }
   expect tab.texts(css(".pin")) == ["sitter", "cousin"]
   paint(tab, [56], pace: 45ms)
   expect tab.texts(css(".apprentice p"))
@@ -120,5 +124,6 @@ test "whoever is paid has no card, pin or remark, and no place on the ship" {
   paint(tab, [0, 0, 0, 0, 0])
   go_on(tab)
   expect tab.count(css(".aboard")) == 3
+  for i, other in sailing { expect shows(tab, ":nth-child({i + 1} of .aboard)", other) }
   expect tab.texts(css(".tally .name")) == ["Infanta Isaura", "The cousin", "The captain"]
 }
