@@ -27,19 +27,21 @@ It's written in Stet, whose pages are experimental. This one has been tried only
 
 These are for commissions two to five.
 
-- **The suitor has a passion** for the feature with the most ▲ marks on the ship as dealt. A tie goes
-  to the one painted last. Each touch of it pays three times the rate, and a bribe never moves it.
+- **The suitor has a passion** for the feature with the most ▲ marks on the ship as dealt. A tie
+  goes to the one painted last. Each touch of it pays three times the rate, and a bribe never moves
+  it. It's marked ★ in the letter, and named on the portrait's frame.
 - **At the dock you may pay one passenger to stay ashore,** for 40 times the rate. Choosing is free.
-  The price leaves your purse when you go on to the studio, and never comes back. Whoever is paid has
-  no part in the studio, the voyage or the doubts.
+  The price leaves your purse when you go on to the studio, and never comes back. Whoever is paid
+  has no part in the studio, the voyage or the doubts. Nothing acts in the dock's first 400 ms.
 - You can't pay the sitter, or more than you have. Nor can you pay someone without whom flattering
-  everything to the limit would wed the sitter.
-- The wedding calls a bribe well spent only if the sitter is wed, and wouldn't have been with everyone
-  aboard. The gallery shows each bribe under its portrait.
-- **Your rival, the Maestro,** has the same terms, and can always afford a bribe. He seeks the highest
-  fee, and bribes only if that leaves him strictly better off. What you do never changes what he does.
-  His earnings are his fee less his bribe. Every wedding, the first too, sets his touches beside yours
-  and names anyone he paid.
+  everything to the limit would wed the sitter. The dock names them, whatever your purse.
+- The wedding calls a bribe well spent only if the sitter is wed, and wouldn't have been with
+  everyone aboard. The gallery shows each bribe under its portrait.
+- **Your rival, the Maestro,** has the same terms, and can always afford a bribe. He seeks the
+  highest fee, and bribes only if that leaves him strictly better off. What you do never changes
+  what he does. His earnings are his fee less his bribe, and he takes it badly if yours, counted the
+  same way, are higher. Every wedding, the first too, sets his touches beside yours and names anyone
+  he paid.
 
 ## Holding the brush
 
@@ -58,14 +60,18 @@ These are for commissions two to five.
 ## Small screens
 
 From 320 by 550 upright, and from 660 by 360 sideways, the portrait, its fee, the ruler, the button,
-the apprentice's remark, the passion and every passenger are in sight together. On a screen that's too
-short for its usual layout, the hint, the legend, the letter and the line on who stays ashore go below.
-At the dock, the passengers, their marks, the passion, the price and the button are in sight together.
-A device with only a touch screen isn't told to hold Space.
+the apprentice's remark, the passion and every passenger are in sight together. On a screen that's
+too short for its usual layout, the hint, the legend and the letter go below. So does the line on
+who stays ashore, there and on any phone. At the dock, the passengers, their marks, the passion, the
+price and the button are in sight together. At a wedding on a small screen, the Maestro comes after
+the button. A device with only a touch screen isn't told to hold Space.
 
 ## Limits
 
 - A reload abandons the season.
+- The Maestro doesn't always find the best portrait. In the first 100 seasons, his touches in
+  commissions two to five earned 0.8% less than the best on average, and 12% less at worst. In 24 of
+  those 400 he paid a bribe that a perfect painter could have matched without.
 - The ruler has no spoken values.
 - A double click so slow that its second press comes after 400 ms counts as a tap.
 - The sizes at which the layout changes were measured in Liberation Serif. In a wider typeface, a
@@ -78,42 +84,58 @@ from the portrait, squared and added up. Hats, hair and complexion count for not
 
 These are **proved,** for every face, ship and season:
 
-- The suitor greets a passenger with the fewest doubts. A tie goes to the sitter, or else to
-  whoever is listed first.
-- An unaltered portrait always identifies the sitter, and earns the retainer. Nobody else aboard
-  has the sitter's face, and no two passengers have the same role.
+- Of those who sail, the suitor greets one with the fewest doubts. A tie goes to the sitter, or else
+  to whoever is listed first. Everyone who was dealt sails, apart from whoever was paid.
+- Whoever stays ashore, an unaltered portrait identifies the sitter, and earns the retainer. Nobody
+  else aboard has the sitter's face, and no two passengers have the same role.
 - A touch changes only the current feature of the current commission, by one step toward the
-  suitor's taste and never past it. Each such step raises the fee by the agreed rate.
-- Moving on fixes that one feature. No later move in the game changes it, and the passengers and
-  terms never change at all. A commission that hasn't been reached is still a true likeness.
-- Each commission goes from studio to voyage to wedding, and the gallery follows the fifth. No stage
-  is skipped or gone back to. Only a finished portrait is shipped, and one always can be.
+  suitor's taste and never past it. Each such step raises the fee by the agreed rate, or three times
+  that for the passion. Nothing is painted at the dock.
+- Every suitor but the first has a passion, for the feature with the most ▲ marks on the ship as
+  dealt, and a tie goes to the one painted last.
+- Moving on fixes that one feature. No later move in the game changes it, and the rate, the passion
+  and the suitor's taste never change at all. A commission that hasn't been reached is still a true
+  likeness.
+- Each commission goes from dock to studio to voyage to wedding, though the first has no dock, and
+  the gallery follows the fifth. No stage is skipped or gone back to. Only a finished portrait is
+  shipped, and one always can be.
+- A commission has one bribe at most, and only as its dock is left. After that, who sails never
+  changes. A bribe is accepted exactly when the rules above allow it, and costs 40 times the rate.
 - A portrait earns its fee if the sitter is greeted, and otherwise nothing. The purse starts empty,
-  and gains those earnings once, at the wedding. Nothing else changes it.
-- Flattering everything to the limit always weds the wrong person.
+  and gains those earnings once, at the wedding. It's always the fees that were paid less the
+  bribes, and is never below zero.
+- Whoever stays ashore, flattering everything to the limit weds the wrong person.
+- If a bribe is counted as well spent, the one who was paid is the one who would have been wed.
+  That every such bribe is counted is only tested.
 - A passenger is marked for just the features that are 10 or more from the sitter's. Each touch of a
   ▲ cuts the sitter's lead in doubts over that passenger, and each touch of a ▽ adds to it.
-- The rival's portrait always identifies the sitter. That it's a bold one is only tested, and it
-  isn't always the boldest.
+- The rival's portrait always identifies the sitter, and nothing that you paint or pay changes what
+  he does. He bribes only if he then earns more than by his own best portrait with everyone aboard.
+  That his portrait is a bold one, and that he pays a bribe that helps, are only tested.
 - Dealing a season never panics, and leaves none of its cast ashore.
 
 The rules on how a season changes are proved of every method of `Season`, even a new one. The
-compiler checks that only progress.stet can change the page's season, and that the page touches it,
-or moves on, only in the code for a stroke. The proofs stop there. Nothing proves that progress.stet
-itself keeps to those methods, when a stroke starts or ends, or what is drawn. Nor is it proved that
-the deal ends, since it draws ships until one is a risk.
+compiler checks that only progress.stet can change the page's season, that the page touches it or
+moves on only in the code for a stroke, and that it bribes only in the code for leaving the dock.
+The proofs stop there. Nothing proves that progress.stet itself keeps to those methods, when a
+stroke starts or ends, or what is drawn. Nor is it proved that the deal ends, since it draws ships
+until one is a risk, or that the rival's search does.
 
 These are **only tested:**
 
-- That progress.stet never takes a season back or repaints a fixed feature, and replaces it only
-  from the gallery. This is checked after every event of every page test, and one of those leaves
-  the page on every screen of a season.
+- That progress.stet never takes a season back, repaints a fixed feature or changes who sails after
+  the dock, and replaces the season only from the gallery. This is checked after every event of
+  every page test, and one of those leaves the page on every screen of a season.
+- Choosing at the dock, by pointer, finger and keyboard. After each event, tests check that whoever
+  is chosen can be paid. That the studio shows exactly those who sail is read back after one bribe,
+  by name and face.
 - All that the page shows: the ruler, the apprentice, the doubts, the purse and the gallery. Every
   passenger's name and drawn face is read back before the first stroke in four whole seasons, and
   their marks in season 1, on a wide screen and a phone. Nothing covers a name on the ruler, in two
   whole seasons on three sizes of screen.
 - That the studio fits and is legible, with no text under 10 pixels. test/fitting.mjs tries six
   phones at every feature of two seasons, and about 200 screens with each size of ship.
+  test/docking.mjs tries those screens at the docks, and in one studio after a bribe.
 - That holding and letting go make the right touches and move on once, even when they're early,
   interrupted or doubled. Two keys, the mouse, bare clicks and the modifiers are compared with a
   plain model, and each way of holding is tried with a second key or mouse button down. After each
@@ -125,7 +147,7 @@ These are **only tested:**
   is written out in site/src/links.tests, and 2,000 seasons are pinned there by hashes. A change to
   the deal, or to the names, would change what shared links open. The address never names a season
   other than the one being played, and a link that opens no season says so.
-- That the best purse is kept.
+- That the best purse is kept, and counted only at the fifth wedding.
 
 Tests play the sound, but nothing checks how it sounds. The page hasn't been tried with a screen
 reader.
@@ -139,9 +161,11 @@ It's all in site/src, apart from the test scripts in test/.
 | The rules | face, ship, portrait, commission, season |
 | Dealing and judging | casting, maestro, reading, honors |
 | State and input | progress, game, sound |
-| Screens | app, welcome, studio, arrival, gallery |
+| Screens | app, welcome, dock, studio, arrival, gallery |
 | Their parts | letter, passengers, gauge, apprentice, tally, harbor |
 | Drawings and prose | figure, costume, painting, scenery, people, words |
 
-The page uses Stet's look and icons. It leaves out extra/data_table, since the doubts are a bar
-chart with nothing to sort or filter, and widgets/shortcuts, which hears presses but not releases.
+The page uses Stet's look and icons. It leaves out widgets/shortcuts, which hears presses but not
+releases, and extra/data_table. The doubts are a bar chart with nothing to sort or filter. For the
+two rows of touches, data_table added 28 KB to a download of 72, and seven of its narrowest columns
+are wider than a small phone.
