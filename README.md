@@ -14,7 +14,8 @@ the cook.
   your purse is judged against a rival's, and you can copy a link to the same season for a friend.
 
 If a link is damaged, the welcome screen says so, and you get a different season. The browser keeps
-your best purse, which is counted at the fifth wedding, and whether the sound is on.
+your unfinished season, your best purse, which is counted at the fifth wedding, and whether the
+sound is on.
 
     stet run --watch    # serves it at http://127.0.0.1:8080, and needs Node 22.15 or later
     stet prove
@@ -43,6 +44,22 @@ These are for commissions two to five.
   same way, are higher. Every wedding, the first too, sets his touches beside yours and names anyone
   he paid.
 
+## Carrying on
+
+- **One season is kept,** from "Take up the brush" or "Paint a new season" until its gallery. The
+  welcome screen then says where you were, and "Carry on" leads to the screen that you left, with
+  the same passengers, portraits, bribes and purse. No fee or bribe is counted twice.
+- A voyage starts again from its beginning, and a choice at the dock that wasn't paid for is
+  cleared. A reload in the middle of a stroke counts as letting go.
+- "Paint a new season", under that button, drops the kept season and acts as it does in the gallery.
+- A link to the kept season carries it on, and a damaged link offers it too. A link to another
+  season warns that it replaces yours, which it does only when you take up the brush. Opening a link
+  and pressing nothing never costs you your season.
+- Tabs play on their own, and the season that was begun last is the one that's kept. If two tabs are
+  playing it, whichever is further on is kept. So a forgotten tab can't overwrite newer work.
+- If what's kept can't be read, or the browser keeps nothing, the game starts afresh and says
+  nothing of it.
+
 ## Holding the brush
 
 - A press by key, pointer or finger holds the brush until that same thing comes up, and the first
@@ -64,11 +81,13 @@ the apprentice's remark, the passion and every passenger are in sight together. 
 too short for its usual layout, the hint, the legend and the letter go below. So does the line on
 who stays ashore, there and on any phone. At the dock, the passengers, their marks, the passion, the
 price and the button are in sight together. At a wedding on a small screen, the Maestro comes after
-the button. A device with only a touch screen isn't told to hold Space.
+the button. On the welcome screen, where you were, "Carry on" and "Paint a new season" are in sight
+together. A device with only a touch screen isn't told to hold Space.
 
 ## Limits
 
-- A reload abandons the season.
+- A tab whose season has been replaced, or overtaken, in another tab isn't told so. It can be played
+  on, but a reload there offers the kept season instead.
 - The Maestro doesn't always find the best portrait. In the first 100 seasons, his touches in
   commissions two to five earned 0.8% less than the best on average, and 12% less at worst. In 24 of
   those 400 he paid a bribe that a perfect painter could have matched without.
