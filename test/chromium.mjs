@@ -58,6 +58,8 @@ async function openTab(chromium, url) {
   const { targetId } = await chromium.call("Target.createTarget", { url: "about:blank" })
   const { sessionId } = await chromium.call("Target.attachToTarget", { targetId, flatten: true })
   const call = (method, params) => chromium.call(method, params, sessionId)
+  const { origin } = new URL(url)
+  await call("Storage.clearDataForOrigin", { origin, storageTypes: "local_storage" })
   await call("Page.navigate", { url })
   await call("Page.bringToFront")
 
@@ -80,7 +82,7 @@ export async function until(what, isSo) {
   assert.fail(`expected that ${what}`)
 }
 
-// Opens a season, and waits until its first feature can be painted.
+// Opens a season afresh, and waits until its first feature can be painted.
 async function openStudio(chromium, server, season) {
   const origin = `http://127.0.0.1:${server.address().port}`
   const tab = await openTab(chromium, `${origin}${folder}?season=${season}`)

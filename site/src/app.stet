@@ -3,6 +3,7 @@
 import icons { Icon }
 import site
 import ./arrival { Arrival }
+import ./bookmark { Bookmark }
 import ./commission { Commission }
 import ./dock { Dock }
 import ./gallery { Gallery }
@@ -15,17 +16,18 @@ import ./welcome { Welcome }
 
 const config = site.Config { base: "./" }
 
-// No handler, even one that's added later, paints or moves on except as part of a stroke.
-claim never uses Season.touch except [game.flatter]
-claim never uses Season.move_on except [game.end_stroke]
+// No handler, even one that's added later, paints or moves on except as part of a stroke, or to
+// replay a bookmark on a season that is dealt afresh.
+claim never uses Season.touch except [game.flatter, Bookmark.replay]
+claim never uses Season.move_on except [game.end_stroke, Bookmark.replay]
 
-// Nor does any go around those two. The Maestro paints only a copy.
-claim never uses Commission.touch except [game.flatter, maestro.paint]
-claim never uses Commission.move_on except [game.end_stroke, maestro.paint]
+// Nor does any go around those. The Maestro paints only a copy.
+claim never uses Commission.touch except [game.flatter, Bookmark.replay, maestro.paint]
+claim never uses Commission.move_on except [game.end_stroke, Bookmark.replay, maestro.paint]
 
-// Only the dock's button pays anyone, and the Maestro pays only in a copy.
-claim never uses Season.bribe except [game.leave_dock]
-claim never uses Commission.bribe except [game.leave_dock, maestro.paint]
+// Only the dock's button pays anyone, apart from a replay. The Maestro pays only in a copy.
+claim never uses Season.bribe except [game.leave_dock, Bookmark.replay]
+claim never uses Commission.bribe except [game.leave_dock, Bookmark.replay, maestro.paint]
 
 view Page() {
   <main class="dark" on.keydown={hear_key(event)} on.keyup={game.release(:key(event.code))}>

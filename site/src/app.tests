@@ -16,7 +16,7 @@ test "the first screen shows a portrait being improved, and Space there paints n
 
 test "a link with a bad season still gives a game" {
   for season in ["", "0", "-4", "1000000", "goat", "99999999999999999999999"] {
-    tab = open_tab("/?season={season}")
+    tab = open_tab("/?season={season}", browser: "with {season}")
     go_on(tab)
     expect tab.count(css(".passenger")) == 3
     tab.close()

@@ -132,7 +132,7 @@ test "the wedding names whoever the Maestro paid, and takes that from what he ea
 
 test "a portrait one touch from the cousin is paid in full, and one more touch loses it all" {
   for (neck, spouse, total) in [(6, "Prince Fenwick", "346"), (7, "the cousin", "0")] {
-    tab = begin()
+    tab = begin(browser: spouse)
     deliver(tab, [59, 67, 68, 64, 57, neck])
     expect tab.texts(headline) == ["Queen Hildegund marries {spouse}!"]
     expect tab.texts(purse) == ["Purse: {total}"]
@@ -203,7 +203,7 @@ test "a bribe that saves the wedding is well spent, and makes no difference to t
   expect rival.size == 2
   paid.close()
 
-  unpaid = reach_second_dock()
+  unpaid = reach_second_dock(browser: "other")
   go_on(unpaid)
   deliver(unpaid, [40, 0, 0, 0, 0, 40], pace: 45ms)
   expect unpaid.texts(css(".greeted .name, .greeted .doubts")) == ["The cook ♥", "427"]

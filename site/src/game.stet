@@ -8,8 +8,7 @@ import ./season { Stage }
 import ./ship { Role }
 import ./sound
 
-pub var has_begun = false
-
+pub live has_begun = progress.has_begun
 pub live season = progress.season
 pub live commission = @season.commission()
 pub live people = People.of(@season.seed, @season.index)
@@ -26,7 +25,7 @@ action settle() {
 }
 
 pub fn begin() {
-  @has_begun = true
+  progress.take_up()
   settle()
 }
 

@@ -68,8 +68,12 @@ pub fn leave_wedding(tab: BrowserTab) {
 pub fn each_feature(touches: Int) -> List<Int> { List.filled(6, touches) }
 
 // With these touches, the purse is 175.
-pub fn reach_second_dock(first: [Int] = each_feature(25), seed: Int = 1) -> BrowserTab {
-  tab = begin(seed: seed)
+pub fn reach_second_dock(
+  first: [Int] = each_feature(25),
+  seed: Int = 1,
+  browser: Str = "tab",
+) -> BrowserTab {
+  tab = begin(seed: seed, browser: browser)
   deliver(tab, first)
   go_on(tab)
   tab

@@ -1,21 +1,70 @@
-// Holds the season that is being played. Only this file can change it, so the rest of the page has
-// just these five moves. The first four are methods, which are proved never to go back.
+// Holds the season that is being played, and has the browser keep it. Only this file can change it,
+// so the rest of the page can just take it up, start over, or make four moves. Those are methods,
+// which are proved never to go back.
 import router
+import storage
+import ./bookmark { Bookmark }
 import ./face { Feature }
 import ./season { Season, Seed, Stage }
 import ./ship { Role }
 
+// Until the welcome screen is left, this is a fresh season that is only on offer.
 pub var season = Season(invited_seed() else random_seed())
+pub var has_begun = false
 
-pub fn bribe(role: Role) { @season.bribe(role) }
-pub fn touch() { @season.touch() }
-pub fn move_on() { @season.move_on() }
-pub fn leave(stage: Stage) { @season.leave(stage) }
+live kept = storage.slot<Bookmark?>("season", none, shows_notice: false)
+
+// The kept season, for the welcome screen.
+pub live unfinished: Season? = if @has_begun or @kept.value?.stage == :gallery {
+  none
+} else {
+  @kept.value?.replay()
+}
+
+// It's offered unless a link names another.
+pub live to_carry_on: Season? = if invited_seed() is none or invited_seed() == @unfinished?.seed {
+  @unfinished
+} else {
+  none
+}
+
+pub fn take_up() {
+  if @has_begun { return }
+  if @to_carry_on is some(left_off) { @season = copy left_off }
+  @has_begun = true
+  keep()
+}
+
+pub fn bribe(role: Role) {
+  @season.bribe(role)
+  keep()
+}
+
+pub fn touch() {
+  @season.touch()
+  keep()
+}
+
+pub fn move_on() {
+  @season.move_on()
+  keep()
+}
+
+pub fn leave(stage: Stage) {
+  @season.leave(stage)
+  keep()
+}
+
+// A phone gives no warning before it drops a page, so each move is kept as it's made.
+fn keep() {
+  @kept.set(if @season.stage == :gallery { none } else { Bookmark.of(@season) })
+}
 
 // Only a season that's over can be replaced.
 pub fn start_over() {
   if @season.stage != :gallery { return }
   @season = Season(random_seed())
+  keep()
 
   // This drops only the query, since the site may be in any folder.
   if invited_seed() is not none { router.replace("?") }
@@ -31,10 +80,11 @@ tested claim invited_seed() is none or invited_seed() == @season.seed
 
 fn random_seed() -> Seed { 1 + Random.below(999_999) }
 
-// The season before and after its latest change, whatever code made it.
-var before = @season, after = @season
+// The season before and after its latest change since it was begun, whatever code made it.
+var before: Season? = none, after: Season? = none
 
 task watch_season {
+  run while @has_begun
   restart on @season
 
   @before = @after
@@ -43,8 +93,9 @@ task watch_season {
 
 // No proof covers this file, so tests check that the season only goes forward, until a new one is
 // begun from the gallery.
-tested claim goes_forward(@before, @after)
-  or (@before.stage == :gallery and @after == Season(@after.seed))
+tested claim if @before is some(before) and @after is some(after) {
+  goes_forward(before, after) or (before.stage == :gallery and after == Season(after.seed))
+}
 
 fn goes_forward(earlier: Season, later: Season) -> Bool {
   if later.seed != earlier.seed { return false }

@@ -19,5 +19,7 @@ h1 { color: var(--gold); font-size: clamp(2rem, 4.2vw, 3.3rem); font-style: ital
 ol { display: grid; gap: 0.5rem; margin: 0; padding-left: 1.3rem; color: var(--faint); font-size: clamp(1rem, 2vw, 1.1rem) }
 li { margin: 0 }
 b { color: var(--cream) }
+.offer { display: grid; gap: 0.7rem; text-align: center }
+#kept { font-size: 1.1rem; font-variant-numeric: lining-nums }
 .best { color: var(--faint); text-align: center }
 .damaged { padding: 0.5rem 0.9rem; border-radius: 0.5rem; background: #6e5010; text-align: center }

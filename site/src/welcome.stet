@@ -5,6 +5,7 @@ import ./painting { Painting }
 import ./people { People }
 import ./portrait { Portrait }
 import ./progress
+import ./season { commission_count }
 
 const models = People.of(0, 0)
 const truth = Face { brow: 36, eyes: 40, nose: 22, ears: 30, mouth: 58, neck: 26 }
@@ -45,11 +46,30 @@ pub view Welcome() {
           "That link is damaged, so this is a different season from your friend's."
         </p>
       }
-      <button class="grand" autofocus on.click={game.begin()}>"Take up the brush"</button>
+      <Offer/>
       if game.best_purse.value > 0 {
         <p class="best">"Your best purse is {game.best_purse.value.with_commas()} crowns."</p>
       }
     </div>
+  </div>
+}
+
+view Offer() {
+  <div class="offer">
+    if progress.to_carry_on is some(season) {
+      purse = season.purse().with_commas()
+      <p id="kept">"Commission {season.index + 1} of {commission_count}, with {purse} crowns."</p>
+    } else if progress.unfinished is not none {
+      <p id="kept">"This replaces your unfinished season."</p>
+    }
+    <button
+      class="grand"
+      aria-describedby={if progress.unfinished is none { none } else { "kept" }}
+      autofocus
+      on.click={game.begin()}
+    >
+      if progress.to_carry_on is none { "Take up the brush" } else { "Carry on" }
+    </button>
   </div>
 }
 
