@@ -60,10 +60,11 @@ fn keep() {
   @kept.set(if @season.stage == :gallery { none } else { Bookmark.of(@season) })
 }
 
-// Only a season that's over can be replaced.
+// Once a season is begun, it can't be replaced until it's over.
 pub fn start_over() {
-  if @season.stage != :gallery { return }
+  if @has_begun and @season.stage != :gallery { return }
   @season = Season(random_seed())
+  @has_begun = true
   keep()
 
   // This drops only the query, since the site may be in any folder.

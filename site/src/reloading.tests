@@ -120,6 +120,36 @@ test "a link to another season replaces the kept one only when the brush is take
   expect_at_easel(tab, "Infanta Isaura", 25)
 }
 
+test "a damaged link offers the kept season, and a new season drops it" {
+  tab = paint_two_features()
+  tab.visit("/?season=abc")
+  expect tab.has_text(css(".damaged"), "That link is damaged")
+  expect tab.texts(css("button")) == ["Carry on", "Paint a new season"]
+  carry_on(tab, 1, 0)
+  expect_at_easel(tab, "Prince Fenwick", 55)
+  dropped = tab.texts(css(".passenger"))
+
+  tab.visit("/?season=1")
+  tab.click("Paint a new season")
+  wait(1s)
+  expect tab.is_focused("Hold to flatter the brow") and tab.is_visible("Fee: 25 crowns")
+  expect tab.address() == "/" and tab.texts(css(".passenger")) != dropped
+  shown = tab.screen()
+  tab.reload()
+  carry_on(tab, 1, 0)
+  expect tab.screen() == shown
+}
+
+test "a double click on either of the welcome screen's buttons spends no feature" {
+  set_time_limit(120s)
+  (label, begun) = each(("Carry on", 3), ("Paint a new season", 1))
+  tab = paint_two_features()
+  tab.reload()
+  tab.double_click(label)
+  wait(1s)
+  expect gains(tab).size == begun
+}
+
 test "opening a link and pressing nothing changes nothing that's kept, whatever screen was left" {
   set_time_limit(120s)
   tab = begin()
@@ -167,12 +197,24 @@ test "reloads on every screen change no fee, and the season is kept only until i
   expect tab.is_visible("Your best purse is 3,075 crowns.")
 }
 
+// Plays from the first studio to the gallery.
 fn play_honestly(tab: BrowserTab) {
-  go_on(tab)
   for _ in 0..5 {
     deliver(tab, each_feature(0))
     leave_wedding(tab)
   }
+}
+
+test "a season that's begun in the gallery is kept at once" {
+  set_time_limit(120s)
+  tab = begin()
+  play_honestly(tab)
+  tab.click("Paint a new season")
+  wait(1s)
+  shown = tab.screen()
+  tab.reload()
+  carry_on(tab, 1, 0)
+  expect tab.screen() == shown
 }
 
 test "if what's kept can't be read, the game starts afresh" {
@@ -193,6 +235,7 @@ test "if what's kept can't be read, the game starts afresh" {
   tab.reload()
   expect_nothing_kept(tab)
   expect tab.is_visible("Your best purse is 3,075 crowns.")
+  go_on(tab)
   play_honestly(tab)
   expect tab.texts(css("dd"))[0] == "125"
 }

@@ -70,6 +70,9 @@ view Offer() {
     >
       if progress.to_carry_on is none { "Take up the brush" } else { "Carry on" }
     </button>
+    if progress.to_carry_on is not none {
+      <button class="link" on.click={game.start_new_season()}>"Paint a new season"</button>
+    }
   </div>
 }
 
