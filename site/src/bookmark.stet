@@ -51,3 +51,17 @@ fn repaint(edit season: Season, strokes: [Level]) {
     season.move_on()
   }
 }
+
+// Only one season is kept, though several tabs may be open. A tab's move is left out if another tab
+// has since begun a different season, or has taken this one further.
+pub fn kept_after_move(kept: Bookmark?, played: Bookmark) -> Bookmark? {
+  if kept is some(other) and (other.seed != played.seed or other.reach() > played.reach()) {
+    return other
+  }
+
+  if played.stage == :gallery { none } else { played }
+}
+
+fn Bookmark.reach(self) -> (Int, Int, Int) {
+  (@works.size, Int(@stage), @works[@works.size - 1].strokes.size)
+}

@@ -4,10 +4,11 @@ fn reloaded(season: Season) -> Season? { read_back(json.encode(Bookmark.of(seaso
 
 fn read_back(text: Str) -> Season? { (try json.try_decode<Bookmark>(text)).replay() }
 
-test "a season comes back the same after every move, with any stroke let go" (seed: Seed) {
+test "each move is kept, and comes back the same with any stroke let go" (seed: Seed) {
   var rng = random.new(seed)
   var season = Season(seed)
   while season.stage != :gallery {
+    earlier = Bookmark.of(season)
     if season.stage == :dock {
       season.bribe(Role.all[rng.below(Role.all.size)])
       season.leave(:dock)
@@ -22,6 +23,9 @@ test "a season comes back the same after every move, with any stroke let go" (se
     }
 
     expect reloaded(season) == season
+    now = Bookmark.of(season)
+    expect kept_after_move(earlier, now) == if season.stage == :gallery { none } else { some(now) }
+    expect kept_after_move(now, earlier) == now
   }
 }
 

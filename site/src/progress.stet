@@ -3,7 +3,7 @@
 // which are proved never to go back.
 import router
 import storage
-import ./bookmark { Bookmark }
+import ./bookmark { Bookmark, kept_after_move }
 import ./face { Feature }
 import ./season { Season, Seed, Stage }
 import ./ship { Role }
@@ -31,41 +31,45 @@ pub live to_carry_on: Season? = if invited_seed() is none or invited_seed() == @
 pub fn take_up() {
   if @has_begun { return }
   if @to_carry_on is some(left_off) { @season = copy left_off }
+  begin_keeping()
+}
+
+fn begin_keeping() {
   @has_begun = true
-  keep()
+  @kept.set(Bookmark.of(@season))
 }
 
 pub fn bribe(role: Role) {
   @season.bribe(role)
-  keep()
+  keep_move()
 }
 
 pub fn touch() {
   @season.touch()
-  keep()
+  keep_move()
 }
 
 pub fn move_on() {
   @season.move_on()
-  keep()
+  keep_move()
 }
 
 pub fn leave(stage: Stage) {
   @season.leave(stage)
-  keep()
+  keep_move()
 }
 
 // A phone gives no warning before it drops a page, so each move is kept as it's made.
-fn keep() {
-  @kept.set(if @season.stage == :gallery { none } else { Bookmark.of(@season) })
+fn keep_move() {
+  played = Bookmark.of(@season)
+  @kept.change(it => it = kept_after_move(it, played))
 }
 
 // Once a season is begun, it can't be replaced until it's over.
 pub fn start_over() {
   if @has_begun and @season.stage != :gallery { return }
   @season = Season(random_seed())
-  @has_begun = true
-  keep()
+  begin_keeping()
 
   // This drops only the query, since the site may be in any folder.
   if invited_seed() is not none { router.replace("?") }
