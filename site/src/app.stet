@@ -55,6 +55,8 @@ view Masthead() {
   task start_at_top {
     restart on game.is_in_studio, game.season.stage is :dock | :gallery
 
+    // A wedding that's carried on has scrolled to its verdict, as any wedding does.
+    if game.season.stage == :wedding { return }
     await next_draw()
     Window.scroll_to("top")
   }

@@ -1,5 +1,5 @@
 import test_tabs { BrowserTab, css, open_blank_tab }
-import ./playing { begin, bribe, brush, deliver, each_feature, go_on, reach_second_dock }
+import ./playing { begin, bribe, brush, deliver, each_feature, go_on, paint, reach_second_dock }
 
 with test_tabs
 
@@ -85,4 +85,43 @@ test "a season with a bribe can be played by keyboard alone, on the smallest scr
   go_on(tab)
   figures = tab.texts(css("dd"))
   expect figures[0] == "1,850" and figures[2] == "1,850"
+}
+
+fn carry_on(tab: BrowserTab, place: Str, width: Int, height: Int) {
+  expect tab.texts(css("#kept")) == [place] and tab.is_focused("Carry on")
+  expect_in_sight(tab, ["#kept", ".grand", ".link"], width, height)
+  go_on(tab)
+}
+
+test "a season can be carried on by keyboard alone, on the smallest screens" {
+  set_time_limit(120s)
+  (width, height) = each((320, 550), (660, 360))
+  first = begin()
+  first.resize(width, height)
+  deliver(first, each_feature(25))
+  go_on(first)
+  for key in ["shift+tab", "shift+tab", "space"] { first.press(key) }
+  expect first.is_visible("Pay the cook 80 crowns")
+  first.reload()
+  carry_on(first, "Commission 2 of 5, with 175 crowns.", width, height)
+  expect first.is_focused("Let them all sail") and first.texts(css(".purse")) == ["Purse: 175"]
+  for key in ["shift+tab", "shift+tab", "space", "tab", "tab"] { first.press(key) }
+  go_on(first)
+  paint(first, [40], pace: 45ms)
+  first.close()
+
+  tab = open_blank_tab()
+  tab.resize(width, height)
+  tab.visit("/")
+  carry_on(tab, "Commission 2 of 5, with 95 crowns.", width, height)
+  expect tab.is_visible("The cook stays ashore.") and tab.is_visible("Fee: 105 crowns")
+  deliver(tab, [0, 0, 0, 0, 40], pace: 45ms)
+  tab.reload()
+  carry_on(tab, "Commission 2 of 5, with 280 crowns.", width, height)
+  expect tab.is_visible("Money well spent: the cook would have been wed.")
+  expect_in_sight(tab, [".verdict h2", ".reckoning", ".grand"], width, height)
+
+  tab.visit("/?season=14")
+  expect tab.is_visible("This replaces your unfinished season.")
+  expect_in_sight(tab, ["#kept", ".grand"], width, height)
 }

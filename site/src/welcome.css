@@ -24,3 +24,17 @@ b { color: var(--cream) }
 .link { justify-self: center; padding: 0.4rem 0.8rem; color: var(--cream); text-decoration: underline }
 .best { color: var(--faint); text-align: center }
 .damaged { padding: 0.5rem 0.9rem; border-radius: 0.5rem; background: #6e5010; text-align: center }
+
+/* A returning painter knows the rules. Without them there's nothing to scroll, so the buttons stay
+   in sight even if a reload restores the last screen's scroll. */
+@media (max-width: 62rem), (max-height: 42rem) {
+  .returning { flex-wrap: nowrap; gap: 0.8rem 2rem; padding-block: 0 }
+  .returning .lead, .returning ol { display: none }
+  .returning .pitch { gap: 0.7rem; width: min(100%, 25rem); text-align: center }
+  .returning h1 { font-size: 2rem }
+}
+
+@media (max-width: 40rem) and (orientation: portrait) {
+  .returning { flex-direction: column }
+  .returning .sample { width: clamp(4rem, (100dvh - 24rem) * 0.75, 16rem) }
+}

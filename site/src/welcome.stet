@@ -22,7 +22,7 @@ const captions: List<Text> = [
 ]
 
 pub view Welcome() {
-  <div class="welcome">
+  <div class="welcome" class.returning={progress.to_carry_on is not none}>
     <Demonstration/>
     <div class="pitch">
       <h1>"A Flattering Likeness"</h1>
