@@ -1,7 +1,7 @@
 // What the browser keeps of a season: its number, and what the painter has done. The rest is dealt
 // and worked out again, so no fee or bribe is ever added to a purse that already had it.
 import json { Json }
-import ./commission { Commission }
+import ./commission { Commission, has_same_terms }
 import ./face { Feature, Level, feature_count }
 import ./season { Season, Seed, Stage, commission_count }
 import ./ship { Role }
@@ -23,6 +23,11 @@ pub fn Bookmark.of(season: Season) -> Bookmark {
 
 // Leaving the page counts as letting go, so a stroke that's under way is kept as if it had ended.
 fn work_on(commission: Commission) -> Work {
+  claim result.ashore == commission.ashore
+  claim every feature: Feature {
+    (result.strokes.get(Int(feature)) else 0) == commission.portrait.flattery_of(feature)
+  }
+
   portrait = commission.portrait
   is_wet = portrait.face != portrait.dry_face()
   fixed = Feature.all[..portrait.painted_count + (if is_wet { 1 } else { 0 })]
@@ -32,6 +37,10 @@ fn work_on(commission: Commission) -> Work {
 // Plays the season again as far as the bookmark. It's none if the rules don't lead there, as when
 // the bookmark has been damaged.
 pub fn Bookmark.replay(self) -> Season? {
+  claim if result is some(season) {
+    Bookmark.of(season) == self and is_dealt_as(season, Season(@seed))
+  }
+
   var season = Season(@seed)
   for index, work in @works {
     if work.ashore is some(role) { season.bribe(role) }
@@ -52,9 +61,74 @@ fn repaint(edit season: Season, strokes: [Level]) {
   }
 }
 
+// No method of Season changes this.
+spec fn is_dealt_as(season: Season, fresh: Season) -> Bool {
+  every i in 0..commission_count { has_same_terms(season.commissions[i], fresh.commissions[i]) }
+}
+
+// A season that is carried on has the same screen, passengers, portraits, bribes and purse.
+pub proof fn carries_on_as_left(fresh: Season, left: Season, back: Season) {
+  require fresh == Season(left.seed) and is_dealt_as(left, fresh)
+  require Bookmark.of(left).replay() == back
+  claim back.seed == left.seed and back.index == left.index and back.stage == left.stage
+  claim every i in 0..commission_count {
+    (was, now) = (left.commissions[i], back.commissions[i])
+    now.ship == was.ship and now.ashore == was.ashore and now.portrait.face == was.portrait.face
+  }
+
+  claim back.purse() == left.purse()
+
+  prove back.seed == left.seed and back.index == left.index and is_dealt_as(back, fresh)
+  prove every i in 0..commission_count { has_same_terms(left.commissions[i], back.commissions[i]) }
+  prove every i in 0..commission_count {
+    work_on(left.commissions[i]) == work_on(back.commissions[i]) or i > left.index
+  }
+
+  prove every i in 0..commission_count { is_alike(left.commissions[i], back.commissions[i]) } by {
+    if i <= left.index { work_decides(left.commissions[i], back.commissions[i]) }
+  }
+
+  prove left.commissions.map(it => it.earnings()) == back.commissions.map(it => it.earnings())
+  prove left.commissions.map(it => it.bribe_paid()) == back.commissions.map(it => it.bribe_paid())
+}
+
+spec fn is_alike(one: Commission, other: Commission) -> Bool {
+  one.ship == other.ship
+    and one.ashore == other.ashore
+    and one.portrait.face == other.portrait.face
+    and one.earnings() == other.earnings()
+    and one.bribe_paid() == other.bribe_paid()
+}
+
+proof fn work_decides(one: Commission, other: Commission) {
+  require has_same_terms(one, other) and work_on(one) == work_on(other)
+  claim is_alike(one, other)
+
+  prove every feature: Feature {
+    one.portrait.flattery_of(feature) == other.portrait.flattery_of(feature)
+  }
+
+  prove every feature: Feature {
+    one.portrait.face.level(feature) == other.portrait.face.level(feature)
+  }
+}
+
+pub proof fn reads_back(bookmark: Bookmark) {
+  claim json.try_decode<Bookmark>(json.encode(bookmark)) == bookmark
+}
+
 // Only one season is kept, though several tabs may be open. A tab's move is left out if another tab
 // has since begun a different season, or has taken this one further.
 pub fn kept_after_move(kept: Bookmark?, played: Bookmark) -> Bookmark? {
+  // No move replaces the kept season with another, or takes it back a commission or a screen.
+  claim if kept is some(was) {
+    if result is some(now) {
+      now.seed == was.seed and (now.works.size, Int(now.stage)) >= (was.works.size, Int(was.stage))
+    } else {
+      played.seed == was.seed and played.stage == :gallery
+    }
+  }
+
   if kept is some(other) and (other.seed != played.seed or other.reach() > played.reach()) {
     return other
   }
