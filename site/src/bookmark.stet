@@ -103,14 +103,6 @@ spec fn is_alike(one: Commission, other: Commission) -> Bool {
 proof fn work_decides(one: Commission, other: Commission) {
   require has_same_terms(one, other) and work_on(one) == work_on(other)
   claim is_alike(one, other)
-
-  prove every feature: Feature {
-    one.portrait.flattery_of(feature) == other.portrait.flattery_of(feature)
-  }
-
-  prove every feature: Feature {
-    one.portrait.face.level(feature) == other.portrait.face.level(feature)
-  }
 }
 
 pub proof fn reads_back(bookmark: Bookmark) {
