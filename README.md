@@ -82,7 +82,8 @@ too short for its usual layout, the hint, the legend and the letter go below. So
 who stays ashore, there and on any phone. At the dock, the passengers, their marks, the passion, the
 price and the button are in sight together. At a wedding on a small screen, the Maestro comes after
 the button. On the welcome screen, where you were, "Carry on" and "Paint a new season" are in sight
-together. A device with only a touch screen isn't told to hold Space.
+together. To make room, that screen leaves out how to play, as it does in any window under 993 by
+673. A device with only a touch screen isn't told to hold Space.
 
 ## Limits
 
@@ -132,19 +133,31 @@ These are **proved,** for every face, ship and season:
   he does. He bribes only if he then earns more than by his own best portrait with everyone aboard.
   That his portrait is a bold one, and that he pays a bribe that helps, are only tested.
 - Dealing a season never panics, and leaves none of its cast ashore.
+- If a kept season is carried on, it has the same commission, screen, passengers, painted faces,
+  bribes and purse as when it was kept. The season is played again from its number and its touches,
+  and the result is checked against those on every load. That the check always passes is only
+  tested.
+- A move in any tab never replaces the kept season with another, or takes it back a screen, and
+  drops it only at that season's gallery. That the page keeps its moves by this rule is only tested.
 
 The rules on how a season changes are proved of every method of `Season`, even a new one. The
 compiler checks that only progress.stet can change the page's season, that the page touches it or
 moves on only in the code for a stroke, and that it bribes only in the code for leaving the dock.
-The proofs stop there. Nothing proves that progress.stet itself keeps to those methods, when a
-stroke starts or ends, or what is drawn. Nor is it proved that the deal ends, since it draws ships
-until one is a risk, or that the rival's search does.
+The one exception is the replay of a kept season. The proofs stop there. Nothing proves that
+progress.stet itself keeps to those methods, when a stroke starts or ends, or what is drawn. Nor is
+it proved that the deal ends, since it draws ships until one is a risk, or that the rival's search
+does.
 
 These are **only tested:**
 
 - That progress.stet never takes a season back, repaints a fixed feature or changes who sails after
-  the dock, and replaces the season only from the gallery. This is checked after every event of
-  every page test, and one of those leaves the page on every screen of a season.
+  the dock, and replaces a season that's begun only from the gallery. This is checked after every
+  event of every page test, and one of those leaves the page on every screen of a season.
+- That every move is kept, and that a reload leads back to the same feature. Generated seasons are
+  read back after every stroke and screen. The page is reloaded on each kind of screen, in the
+  middle of a stroke, beside a second tab, and with storage that's damaged or full.
+- That opening a link and pressing nothing leaves the kept season as it was. Four kinds of address
+  are tried, with the season left on each kind of screen.
 - Choosing at the dock, by pointer, finger and keyboard. After each event, tests check that whoever
   is chosen can be paid. That the studio shows exactly those who sail is read back after one bribe,
   by name and face.
@@ -154,7 +167,8 @@ These are **only tested:**
   whole seasons on three sizes of screen.
 - That the studio fits and is legible, with no text under 10 pixels. test/fitting.mjs tries six
   phones at every feature of two seasons, and about 200 screens with each size of ship.
-  test/docking.mjs tries those screens at the docks, and in one studio after a bribe.
+  test/docking.mjs tries those screens at the docks, and in one studio after a bribe, and
+  test/returning.mjs at the welcome screen that offers to carry on.
 - That holding and letting go make the right touches and move on once, even when they're early,
   interrupted or doubled. Two keys, the mouse, bare clicks and the modifiers are compared with a
   plain model, and each way of holding is tried with a second key or mouse button down. After each
@@ -164,8 +178,8 @@ These are **only tested:**
   hidden separately.
 - That a season's number always gives the same commissions, and that its link opens them. Season 1
   is written out in site/src/links.tests, and 2,000 seasons are pinned there by hashes. A change to
-  the deal, or to the names, would change what shared links open. The address never names a season
-  other than the one being played, and a link that opens no season says so.
+  the deal, or to the names, would change what shared links and kept seasons open. The address never
+  names a season other than the one being played, and a link that opens no season says so.
 - That the best purse is kept, and counted only at the fifth wedding.
 
 Tests play the sound, but nothing checks how it sounds. The page hasn't been tried with a screen
@@ -179,7 +193,7 @@ It's all in site/src, apart from the test scripts in test/.
 |-|-|
 | The rules | face, ship, portrait, commission, season |
 | Dealing and judging | casting, maestro, reading, honors |
-| State and input | progress, game, sound |
+| State and input | progress, bookmark, game, sound |
 | Screens | app, welcome, dock, studio, arrival, gallery |
 | Their parts | letter, passengers, gauge, apprentice, tally, harbor |
 | Drawings and prose | figure, costume, painting, scenery, people, words |
