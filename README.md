@@ -82,8 +82,8 @@ too short for its usual layout, the hint, the legend and the letter go below. So
 who stays ashore, there and on any phone. At the dock, the passengers, their marks, the passion, the
 price and the button are in sight together. At a wedding on a small screen, the Maestro comes after
 the button. On the welcome screen, where you were, "Carry on" and "Paint a new season" are in sight
-together. To make room, that screen leaves out how to play, as it does in any window under 993 by
-673. A device with only a touch screen isn't told to hold Space.
+together. To make room, that screen leaves out how to play, as it does in any window that's under
+993 wide or 673 high. A device with only a touch screen isn't told to hold Space.
 
 ## Limits
 
