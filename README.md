@@ -100,53 +100,60 @@ together. To make room, that screen leaves out how to play, as it does in any wi
 ## The rules
 
 A face is six features, each from 0 to 100. The suitor's *doubts* about a passenger are the six gaps
-from the portrait, squared and added up. Hats, hair and complexion count for nothing.
+from the portrait, squared and added up. Hats, hair and complexion count for nothing. The *rate* is
+what a touch pays: 1 crown in the first commission, rising to 5 in the fifth.
 
 These are **proved,** for every face, ship and season:
 
 - Of those who sail, the suitor greets one with the fewest doubts. A tie goes to the sitter, or else
-  to whoever is listed first. Everyone who was dealt sails, apart from whoever was paid.
-- Whoever stays ashore, an unaltered portrait identifies the sitter, and earns the retainer. Nobody
-  else aboard has the sitter's face, and no two passengers have the same role.
-- A touch changes only the current feature of the current commission, by one step toward the
-  suitor's taste and never past it. Each such step raises the fee by the agreed rate, or three times
-  that for the passion. Nothing is painted at the dock.
-- Every suitor but the first has a passion, for the feature with the most ▲ marks on the ship as
-  dealt, and a tie goes to the one painted last.
-- Moving on fixes that one feature. No later move in the game changes it, and the rate, the passion
-  and the suitor's taste never change at all. A commission that hasn't been reached is still a true
-  likeness.
+  to whoever is listed first. Everyone at the dock sails, apart from whoever was paid.
+- Whoever stays ashore, an unaltered portrait identifies the sitter and earns 25 crowns, and
+  flattering everything to the limit weds the wrong person.
+- Every ship has its full cast, with one passenger in each role, and nobody else has the sitter's
+  face. Making up a season never crashes.
+- A touch changes only the feature under the brush, by one step toward the suitor's taste and never
+  past it. Each step raises the fee by the rate, or three times that for the passion. Nothing is
+  painted at the dock.
+- Every suitor but the first has a passion, for the feature with the most ▲ marks before any bribe.
+  A tie goes to the one painted last.
+- Moving on fixes that one feature for good. The rate, the passion and the suitor's taste never
+  change. A commission that hasn't been reached is still a true likeness.
 - Each commission goes from dock to studio to voyage to wedding, though the first has no dock, and
   the gallery follows the fifth. No stage is skipped or gone back to. Only a finished portrait is
-  shipped, and one always can be.
-- A commission has one bribe at most, and only as its dock is left. After that, who sails never
-  changes. A bribe is accepted exactly when the rules above allow it, and costs 40 times the rate.
+  shipped, and it can always be shipped.
+- A commission has one bribe at most, which costs 40 times the rate and is paid as you leave the
+  dock. After that, who sails never changes. If you can afford it, you can pay any passenger but the
+  sitter, unless flattering everything to the limit would then wed the sitter.
 - A portrait earns its fee if the sitter is greeted, and otherwise nothing. The purse starts empty,
   and gains those earnings once, at the wedding. It's always the fees that were paid less the
   bribes, and is never below zero.
-- Whoever stays ashore, flattering everything to the limit weds the wrong person.
-- If a bribe is counted as well spent, the one who was paid is the one who would have been wed.
-  That every such bribe is counted is only tested.
+- If a bribe is called well spent, the one who was paid would otherwise have been wed. That it's
+  called so just when it saved the sitter's wedding is only tested.
 - A passenger is marked for just the features that are 10 or more from the sitter's. Each touch of a
   ▲ cuts the sitter's lead in doubts over that passenger, and each touch of a ▽ adds to it.
-- The rival's portrait always identifies the sitter, and nothing that you paint or pay changes what
-  he does. He bribes only if he then earns more than by his own best portrait with everyone aboard.
-  That his portrait is a bold one, and that he pays a bribe that helps, are only tested.
-- Dealing a season never panics, and leaves none of its cast ashore.
-- If a kept season is carried on, it has the same commission, screen, passengers, painted faces,
-  bribes and purse as when it was kept. The season is played again from its number and its touches,
-  and the result is checked against those on every load. That the check always passes is only
-  tested.
-- A move in any tab never replaces the kept season with another, or takes it back a screen, and
-  drops it only at that season's gallery. That the page keeps its moves by this rule is only tested.
+- The Maestro's portrait always identifies the sitter, and nothing that you paint or pay changes
+  what he does. He bribes only if that beats the best portrait he found with everyone aboard. That
+  his portrait is a bold one, and that he pays a bribe that helps, are only tested.
+- "Carry on" gives the commission, screen, passengers, painted faces, bribes and purse that were
+  last kept. The season is played again from its number, touches and bribes, and the result is
+  checked on every load. That the check always passes is only tested.
+- A move in any tab never gives the kept season a different number, or takes it back a screen. It
+  drops the kept season only on reaching the gallery of a season with that number. That the page
+  keeps its moves by this rule is only tested.
 
-The rules on how a season changes are proved of every method of `Season`, even a new one. The
-compiler checks that only progress.stet can change the page's season, that the page touches it or
-moves on only in the code for a stroke, and that it bribes only in the code for leaving the dock.
-The one exception is the replay of a kept season. The proofs stop there. Nothing proves that
-progress.stet itself keeps to those methods, when a stroke starts or ends, or what is drawn. Nor is
-it proved that the deal ends, since it draws ships until one is a risk, or that the rival's search
-does.
+The proofs leave these gaps:
+
+- **They follow one tab at a time,** apart from the last rule, which knows a season only by its
+  number. So it isn't proved that a forgotten tab can't overwrite newer work, and today it can. A
+  tab with the same number can replace your kept portraits, bribes and purse, or erase a later
+  attempt at that season. So can a page that you return to with Back. REVIEWS.md has the cases.
+- **They cover the rules, and not the page.** Nothing proves what is drawn, when a stroke starts or
+  ends, or that the page changes its season only by the proved moves, which are the methods of
+  `Season`. The compiler does check that only progress.stet can change that season. It also checks
+  that the page paints only during a stroke, and bribes only on leaving the dock, except when it
+  replays a kept season.
+- **They don't show that a search ends,** whether it's the Maestro's, or the search for a ship on
+  which flattery is a risk.
 
 These are **only tested:**
 
