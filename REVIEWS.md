@@ -66,3 +66,63 @@ These look deliberate, or aren't ruled out, but each can cost or mislead a playe
   season."
 - **Should a finished season come back?** After its gallery, one move in a tab that was left at its
   first commission makes the welcome screen offer to carry on from there.
+
+## 2027-01-09, again, at 0cba9f2
+
+Two small bugs were found, and neither costs a crown or any kept work. The code hasn't changed since
+the review above, so its two bugs still stand, and matter more than these.
+
+### What was tried
+
+This looked where that review didn't, in Chromium on the built site. No real phone or screen reader
+was used.
+
+- The gap on whether searches end, in a native build of the rules. All 999,999 seasons were dealt,
+  and the Maestro finished all five portraits in each of the 51,900 that he was given.
+- Five studios and a dock in 500 sizes of window with a scrollbar, with the tallest stack of names
+  and after a bribe. Voyages, weddings and galleries at 320 by 550, 660 by 360 and 1280 by 720.
+- A pen, a finger just off the button, a second finger on the page, and a processor 20 times slower.
+  In mid-stroke: Tab, a click on the wall, and turning the phone. Keys held from screen to screen.
+- About 1,900 random presses by key, mouse and finger in seasons with a single tab. The brush never
+  stuck, and each of 122 reloads came back to the same words and drawings.
+- Back to an old welcome screen, a damaged best purse, a wider typeface and high-contrast colors.
+
+### Bugs
+
+**1. Space that's held as the ship comes in dismisses the wedding.**
+
+1. Open `?season=1`, tap through all six features, and send the portrait.
+2. At "Queen Hildegund peers at the neck…", press Space on "Skip to the wedding", which has the
+   focus. Hold it for a second and a half, so that the key repeats, and let go.
+
+- Right: the wedding stays. README.md says that a key that was already down on the last screen does
+  nothing, and this one was pressed to reach the wedding.
+- Seen: letting go presses "Take the next commission", and the second dock opens. The verdict, the
+  doubts and the Maestro's touches were up for under a second, and there's no way back to them.
+  Holding Space for the whole voyage does the same. A held Enter rightly stops at the wedding.
+
+**2. With a scrollbar, the apprentice's warning is cut off in a window from 897 to 911 wide.**
+
+In a desktop window of 900 by 700, open `?season=1`, bribe nobody, and give every feature of the
+first three portraits 25 touches. In the fourth, paint 50, 0, 50.
+
+- Right: all of "Master, that’s the chaplain! Is there a ▽ left to save us?" is in sight, as
+  README.md promises from 660 by 360. The typeface was Liberation Serif, so its limit doesn't apply.
+- Seen: the last line, "save us?", runs 10 pixels off the bottom, at each height tried from 650 to
+  750. It fits at 896 and 912 wide.
+
+### For the owner to decide
+
+- **Should a browser that keeps nothing say so over the button?** README.md says that the game "says
+  nothing of it". But switching the sound, or the fifth wedding, brings up "Your changes couldn't be
+  saved on this device." At 320 by 550 that covers the brush's button, even in the next season, until
+  it's dismissed.
+- **Should the ruler show in high-contrast mode?** With forced colors, its scale, its pins and the
+  stroke all vanish, and only the names are left. So do the bars of doubts at a wedding.
+- **Is the limit on wider typefaces acceptable?** It's more than the lost line that README.md gives.
+  With only DejaVu Serif, which is very wide, the fourth ship's "chaplain" is cut to "chaplai" at 375
+  by 667, and the button runs 9 pixels off the bottom at 412 by 732.
+- **Should a phone that's sideways show the couple?** At 660 by 360 a wedding scrolls to its verdict,
+  so the picture of who was wed is wholly off the top of the screen.
+- **Should one crown be singular?** Give only the first eyes 56 touches, pay the cook, and reload.
+  The welcome says "Commission 2 of 5, with 1 crowns."
