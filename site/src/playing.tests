@@ -85,3 +85,29 @@ pub fn bribe(tab: BrowserTab, role: Str) {
   tab.click(css(".grand"))
   wait(1s)
 }
+
+pub fn paint_two_features() -> BrowserTab {
+  tab = begin()
+  paint(tab, [10, 20])
+  tab
+}
+
+// Plays from the first studio to the gallery.
+pub fn play_honestly(tab: BrowserTab) {
+  for _ in 0..5 {
+    deliver(tab, each_feature(0))
+    leave_wedding(tab)
+  }
+}
+
+// Checks what the welcome screen says, and presses its button.
+pub fn carry_on(tab: BrowserTab, commission: Int, crowns: Int) {
+  expect tab.texts(css("#kept"))
+    == ["Commission {commission} of 5, with {crowns.with_commas()} crowns."]
+  expect tab.is_focused("Carry on")
+  go_on(tab)
+}
+
+pub fn expect_at_easel(tab: BrowserTab, sitter: Str, fee: Int) {
+  expect tab.texts(css(".passenger h3"))[0] == sitter and tab.is_visible("Fee: {fee} crowns")
+}

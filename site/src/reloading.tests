@@ -1,6 +1,7 @@
 import test_tabs { BrowserTab, css, open_blank_tab, open_tab, wait }
 import ./playing {
-  begin, bribe, brush, deliver, each_feature, gains, go_on, leave_wedding, paint, reach_second_dock,
+  begin, bribe, brush, carry_on, deliver, each_feature, expect_at_easel, gains, go_on,
+  leave_wedding, paint, paint_two_features, play_honestly, reach_second_dock,
 }
 
 with test_tabs
@@ -10,25 +11,8 @@ const button = css(".grand")
 const purse = css(".purse")
 const names = css(".passenger h3")
 
-// Checks what the welcome screen says, and presses its button.
-fn carry_on(tab: BrowserTab, commission: Int, crowns: Int) {
-  expect tab.texts(kept) == ["Commission {commission} of 5, with {crowns.with_commas()} crowns."]
-  expect tab.is_focused("Carry on")
-  go_on(tab)
-}
-
 fn expect_nothing_kept(tab: BrowserTab) {
   expect tab.texts(css("button")) == ["Take up the brush"] and tab.count(kept) == 0
-}
-
-fn expect_at_easel(tab: BrowserTab, sitter: Str, fee: Int) {
-  expect tab.texts(names)[0] == sitter and tab.is_visible("Fee: {fee} crowns")
-}
-
-fn paint_two_features() -> BrowserTab {
-  tab = begin()
-  paint(tab, [10, 20])
-  tab
 }
 
 test "a half-painted portrait outlasts a reload" {
@@ -195,14 +179,6 @@ test "reloads on every screen change no fee, and the season is kept only until i
   tab.reload()
   expect_nothing_kept(tab)
   expect tab.is_visible("Your best purse is 3,075 crowns.")
-}
-
-// Plays from the first studio to the gallery.
-fn play_honestly(tab: BrowserTab) {
-  for _ in 0..5 {
-    deliver(tab, each_feature(0))
-    leave_wedding(tab)
-  }
 }
 
 test "a season that's begun in the gallery is kept at once" {
