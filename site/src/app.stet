@@ -9,6 +9,7 @@ import ./dock { Dock }
 import ./gallery { Gallery }
 import ./game
 import ./maestro
+import ./progress
 import ./season { Season, commission_count }
 import ./sound
 import ./studio { Studio, hold_key }
@@ -28,6 +29,9 @@ claim never uses Commission.move_on except [game.end_stroke, Bookmark.replay, ma
 // Only the dock's button pays anyone, apart from a replay. The Maestro pays only in a copy.
 claim never uses Season.bribe except [game.leave_dock, Bookmark.replay]
 claim never uses Commission.bribe except [game.leave_dock, Bookmark.replay, maestro.paint]
+
+// A season is kept only as a turn begins, or by a move that first asks whether it's been overtaken.
+claim never uses progress.keep except [progress.begin_turn, progress.play]
 
 view Page() {
   <main class="dark" on.keydown={hear_key(event)} on.keyup={game.release(:key(event.code))}>

@@ -108,26 +108,3 @@ proof fn work_decides(one: Commission, other: Commission) {
 pub proof fn reads_back(bookmark: Bookmark) {
   claim json.try_decode<Bookmark>(json.encode(bookmark)) == bookmark
 }
-
-// Only one season is kept, though several tabs may be open. A tab's move is left out if another tab
-// has since begun a different season, or has taken this one further.
-pub fn kept_after_move(kept: Bookmark?, played: Bookmark) -> Bookmark? {
-  // No move replaces the kept season with another, or takes it back a commission or a screen.
-  claim if kept is some(was) {
-    if result is some(now) {
-      now.seed == was.seed and (now.works.size, Int(now.stage)) >= (was.works.size, Int(was.stage))
-    } else {
-      played.seed == was.seed and played.stage == :gallery
-    }
-  }
-
-  if kept is some(other) and (other.seed != played.seed or other.reach() > played.reach()) {
-    return other
-  }
-
-  if played.stage == :gallery { none } else { played }
-}
-
-fn Bookmark.reach(self) -> (Int, Int, Int) {
-  (@works.size, Int(@stage), @works[@works.size - 1].strokes.size)
-}

@@ -7,6 +7,7 @@ import ./honors { honor_for }
 import ./maestro
 import ./painting { Painting }
 import ./people { People }
+import ./progress
 
 pub view Gallery() {
   live purse = game.season.purse()
@@ -30,7 +31,16 @@ pub view Gallery() {
       <div><dt>"Your best"</dt><dd>{max(@purse, game.best_purse.value).with_commas()}</dd></div>
     </dl>
     <footer>
-      <button class="grand" on.click={game.start_new_season()}>"Paint a new season"</button>
+      if progress.unfinished is not none {
+        <p id="kept">"This replaces your unfinished season."</p>
+      }
+      <button
+        class="grand"
+        aria-describedby={if progress.unfinished is none { none } else { "kept" }}
+        on.click={game.start_new_season()}
+      >
+        "Paint a new season"
+      </button>
       <Challenge/>
     </footer>
   </div>

@@ -51,11 +51,12 @@ test "the best purse outlasts a reload and a worse season" {
   expect figures[0] == "345" and figures[2] == "355"
 }
 
-test "of two tabs that play at once, the better purse is kept" {
+test "of two tabs that are open at once, the better purse is kept" {
   set_time_limit(120s)
-  first = begin()
   second = begin()
+  first = begin()
   play_season(first, [10, 0, 0, 0, 0, 0])
+  go_on(second)
   play_season(second, [0, 0, 0, 0, 0, 0])
   second.reload()
   expect second.is_visible("Your best purse is 355 crowns.")

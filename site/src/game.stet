@@ -36,6 +36,7 @@ pub fn go_on(from: Stage) {
 
 fn leave(stage: Stage) {
   progress.leave(stage)
+  if progress.is_overtaken { return }
   @compared_count = 0
   settle()
   if @season.stage != :wedding { return }
@@ -73,6 +74,26 @@ pub fn start_new_season() {
   if settle.running { return }
   progress.start_over()
   settle()
+}
+
+// Only one page plays. Any other drops whatever it was doing.
+task give_way {
+  run while progress.is_overtaken
+
+  flatter.stop()
+  @grip = none
+  @early_grips.clear()
+  @choice = none
+  @compared_count = 0
+  progress.give_way()
+}
+
+task catch_up_on_return {
+  loop {
+    await Window.wait_for(["pageshow", "visibilitychange", "focus"])
+    progress.look_again()
+    @best_purse.read_again()
+  }
 }
 
 // How many features the suitor has looked at so far, during the voyage's last moments.

@@ -1,7 +1,7 @@
-import test_tabs { BrowserTab, css, open_tab, wait }
+import test_tabs { BrowserTab, css, open_blank_tab, open_tab, wait }
 import ./playing {
-  begin, bribe, carry_on, deliver, each_feature, expect_at_easel, go_on, leave_wedding, paint,
-  paint_two_features, reach_second_dock,
+  begin, bribe, brush, carry_on, deliver, each_feature, expect_at_easel, go_on, leave_wedding,
+  paint, paint_two_features, reach_second_dock,
 }
 
 with test_tabs
@@ -48,9 +48,9 @@ test "a page that was left at the last wedding doesn't erase a second attempt" {
 
   expect first.is_visible(line) and first.is_visible("Your best purse is 125 crowns.")
   expect first.texts(kept) == ["Commission 2 of 5, with 175 crowns."]
-  shown = first.screen()
+  shown = first.texts(css(".pitch"))[0]
   first.reload()
-  expect first.screen() == shown.replace("{line}\n", "")
+  expect first.texts(css(".pitch")) == [shown.replace("{line} ", "")]
 }
 
 test "a lost wedding stays lost, and a gallery stays, but warns of a season that's begun since" {
@@ -101,4 +101,119 @@ test "the line takes the place of the one about a damaged link" {
   carry_on(first, 1, 0)
   carry_on(open_tab("/"), 1, 0)
   expect first.texts(css("[role='alert']")) == [line]
+}
+
+test "a page that's overtaken drops its stroke, and its choice at the dock" {
+  first = reach_second_dock()
+  first.click("Choose the cook")
+  second = open_tab("/")
+  carry_on(second, 2, 175)
+  carry_on(first, 2, 175)
+  expect first.is_focused("Let them all sail")
+  go_on(first)
+  first.key_down("space")
+  wait(220ms)
+  second.press("enter")
+  wait(2s)
+  first.key_up("space")
+  carry_on(first, 2, 175)
+  expect first.is_visible("Fee: 27 crowns") and first.texts(brush) == ["Hold to flatter the eyes"]
+}
+
+const keys = ["turn", "season", "best purse"]
+
+fn all_kept(tab: BrowserTab) -> List<Text?> { keys.map(key => tab.stored(:local, key)) }
+
+// Leaves the tab's storage as the other browser's is, without its page hearing, as if it were
+// frozen.
+fn miss_play_in(tab: BrowserTab, other: BrowserTab) {
+  for key in keys {
+    tab.store(:local, key, other.stored(:local, key), is_heard: false)
+  }
+}
+
+test "a page that missed another's turn finds out before its next move, on every screen" {
+  set_time_limit(120s)
+  tab = begin()
+  tap_through(tab, 4)
+
+  // These reach a wedding, a dock, an easel, a finished portrait, the last voyage and its wedding.
+  steps = each(0..6)
+  for step in 0..steps {
+    if step == 2 { paint(tab, each_feature(0)) } else { go_on(tab) }
+  }
+
+  other = begin(seed: 14, browser: "other")
+  miss_play_in(tab, other)
+  if steps == 4 { wait(10s) } else { tab.press("enter") }
+  expect tab.is_visible(line) and all_kept(tab) == all_kept(other)
+}
+
+test "it also finds out as soon as it's looked at" {
+  set_time_limit(120s)
+  tab = paint_two_features()
+  other = begin(browser: "other")
+  tap_through(other, 5)
+  go_on(other)
+  tab.hide()
+  miss_play_in(tab, other)
+  tab.show()
+  expect tab.is_visible(line) and tab.is_visible("Your best purse is 125 crowns.")
+  expect tab.is_focused("Take up the brush") and tab.count(kept) == 0
+}
+
+test "a welcome screen that missed a season doesn't replace it without a warning" {
+  tab = if each(false, true) { paint_two_features() } else { open_blank_tab() }
+  tab.visit("/?season=1")
+  other = begin(seed: 14, browser: "other")
+  miss_play_in(tab, other)
+  go_on(tab)
+  expect tab.texts(kept) == [warning] and all_kept(tab) == all_kept(other)
+  go_on(tab)
+  expect_at_easel(tab, "Prince Fenwick", 25)
+}
+
+test "where the browser keeps nothing, each page plays on its own" {
+  first = open_blank_tab()
+  first.store(:local, "sound", "false")
+  first.set_storage_full(true)
+  first.visit("/?season=1")
+  second = open_tab("/?season=14")
+  for tab in [first, second] { go_on(tab) }
+  for tab in [first, second, first] { paint(tab, [10]) }
+  expect_at_easel(first, "Prince Fenwick", 45)
+  expect_at_easel(second, "Infanta Isaura", 35)
+}
+
+test "of two pages whose moves didn't fit, the second to find room undoes nothing" {
+  first = paint_two_features()
+  second = open_tab("/")
+  for tab in [first, second] { tab.set_storage_full(true) }
+  carry_on(second, 1, 0)
+  for tab in [first, second] { tab.set_storage_full(false) }
+  (quicker, slower) = each((first, second), (second, first))
+  paint(quicker, [30])
+  expect slower.is_visible(line)
+  carry_on(slower, 1, 0)
+  expect slower.is_visible("Fee: 85 crowns")
+}
+
+test "a season that's finished while storage is full doesn't come back" {
+  set_time_limit(120s)
+  tab = begin()
+  tab.set_storage_full(true)
+  tap_through(tab, 5)
+  go_on(tab)
+  expect tab.texts(css("dd"))[0] == "125" and tab.count(kept) == 0
+  tab.reload()
+  expect tab.is_focused("Take up the brush") and tab.count(kept) == 0
+}
+
+test "clearing the browser's data doesn't stop the page that is playing" {
+  tab = paint_two_features()
+  for key in keys { tab.store(:local, key, none, is_heard: false) }
+  paint(tab, [30])
+  tab.reload()
+  carry_on(tab, 1, 0)
+  expect_at_easel(tab, "Prince Fenwick", 85)
 }

@@ -236,37 +236,3 @@ test "a welcome screen that was left open carries on from the latest move" {
   carry_on(second, 1, 85)
   expect second.is_visible("You are paid 85 crowns.")
 }
-
-test "a forgotten tab doesn't take the kept season back, but is kept once it's further on" {
-  forgotten = paint_two_features()
-  tab = open_tab("/")
-  carry_on(tab, 1, 0)
-  deliver(tab, [30, 0, 0, 0])
-  paint(forgotten, [1, 0, 0, 0])
-  tab.reload()
-  carry_on(tab, 1, 85)
-  for _ in 0..3 { go_on(forgotten) }
-  forgotten.reload()
-  carry_on(forgotten, 2, 56)
-}
-
-test "neither a voyage nor a gallery in another tab costs the season that was begun last" {
-  set_time_limit(120s)
-  replaced = begin()
-  paint(replaced, each_feature(0))
-  go_on(replaced)
-  tab = begin(seed: 14)
-  paint(tab, [10])
-  wait(10s)
-  expect replaced.texts(purse) == ["Purse: 25"]
-  leave_wedding(replaced)
-  for _ in 1..5 {
-    deliver(replaced, each_feature(0))
-    leave_wedding(replaced)
-  }
-
-  expect replaced.texts(css("dd"))[0] == "125"
-  tab.reload()
-  carry_on(tab, 1, 0)
-  expect_at_easel(tab, "Infanta Isaura", 35)
-}

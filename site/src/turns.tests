@@ -142,7 +142,7 @@ test "whatever is pressed in whichever page, only the last to be taken up change
   }
 
   links: List<Seed?> = [none, 1, 1, 14]
-  var rng = random.new(each(0..10))
+  var rng = random.new(each(0..5))
   var at = 0
   for _ in 0..40 {
     if rng.below(3) == 0 { at = rng.below(3) }

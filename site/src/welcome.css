@@ -23,7 +23,7 @@ b { color: var(--cream) }
 #kept { font-size: 1.1rem; font-variant-numeric: lining-nums }
 .link { justify-self: center; padding: 0.4rem 0.8rem; color: var(--cream); text-decoration: underline }
 .best { color: var(--faint); text-align: center }
-.damaged { padding: 0.5rem 0.9rem; border-radius: 0.5rem; background: #6e5010; text-align: center }
+.damaged, .overtaken { padding: 0.5rem 0.9rem; border-radius: 0.5rem; background: #6e5010; text-align: center }
 
 /* A returning painter knows the rules. Without them there's nothing to scroll, so the buttons stay
    in sight even if a reload restores the last screen's scroll. */

@@ -22,7 +22,7 @@ const captions: List<Text> = [
 ]
 
 pub view Welcome() {
-  <div class="welcome" class.returning={progress.to_carry_on is not none}>
+  <div class="welcome" class.returning={progress.to_carry_on is not none or progress.has_given_way}>
     <Demonstration/>
     <div class="pitch">
       <h1>"A Flattering Likeness"</h1>
@@ -41,7 +41,9 @@ pub view Welcome() {
           " The suitor ignores hats and hair, and weds whichever passenger’s features are closest to the picture."
         </li>
       </ol>
-      if progress.is_link_damaged {
+      if progress.has_given_way {
+        <p class="overtaken" role="alert">"You have played on in another page."</p>
+      } else if progress.is_link_damaged {
         <p class="damaged" role="alert">
           "That link is damaged, so this is a different season from your friend's."
         </p>
