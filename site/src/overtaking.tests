@@ -217,3 +217,31 @@ test "clearing the browser's data doesn't stop the page that is playing" {
   carry_on(tab, 1, 0)
   expect_at_easel(tab, "Prince Fenwick", 85)
 }
+
+test "a page that's loaded afresh has the line only if it was overtaken in mid-season, unseen" {
+  tab = paint_two_features()
+  tab.visit("/")
+  tab.back()
+  expect not tab.is_visible(line)
+  if tab.is_visible("Carry on") { go_on(tab) }
+
+  // The same link, opened anew, is another page.
+  tab.visit("/")
+  carry_on(tab, 1, 0)
+  tab.visit("/?season=1")
+  expect not tab.is_visible(line)
+  for _ in 0..2 {
+    tab.back()
+    expect tab.is_visible(line) == (tab.address() == "/?season=1")
+  }
+
+  tab.reload()
+  expect not tab.is_visible(line)
+
+  // A browser may discard a hidden tab, and load it again when it's shown.
+  carry_on(tab, 1, 0)
+  tab.hide()
+  carry_on(open_tab("/"), 1, 0)
+  tab.reload()
+  expect tab.is_visible(line)
+}

@@ -7,6 +7,7 @@ import router
 import storage
 import ./bookmark { Bookmark }
 import ./face { Feature }
+import ./history
 import ./season { Season, Seed, Stage }
 import ./shelf { Shelf }
 import ./ship { Role }
@@ -15,14 +16,14 @@ import ./ship { Role }
 pub var season = season_on_offer()
 pub var has_begun = false
 
-// Whether this page has gone back to the welcome screen because another has played on.
-pub var has_given_way = false
-
 // These slots are only read. One that was set would hold on to a value that didn't fit, and no
 // longer say what a reload or another page will find.
 live kept = storage.slot<Bookmark?>("season", none)
 live kept_turn = storage.slot<Text?>("turn", none)
 live shelf = Shelf { turn: @kept_turn.value, bookmark: @kept.value }
+
+// Whether this page has gone back to the welcome screen because another has played on.
+pub var has_given_way = was_overtaken_while_dropped()
 
 // This page's latest turn, and the shelf as this page last left it.
 var turn = "", left = Shelf {}
@@ -89,6 +90,7 @@ fn keep() {
   _ = Storage.set(:local, "season", bookmark)
   look_again()
   @left = @shelf
+  history.note_turn(if @is_mid_season { @left.turn } else { none })
 }
 
 // Once a season is begun, it can't be replaced until it's over.
@@ -108,6 +110,19 @@ pub fn give_way() {
   @has_begun = false
   @has_given_way = true
   @after = none
+}
+
+fn was_overtaken_while_dropped() -> Bool {
+  mine = history.recall_turn() else return false
+  @kept_turn.value is some(latest) and latest != mine
+}
+
+// Once the welcome screen has been seen, a reload has nothing to tell.
+task forget_turn {
+  run while not @has_begun
+
+  while not Window.is_visible() { await Window.wait_for(["visibilitychange"]) }
+  history.note_turn(none)
 }
 
 fn season_on_offer() -> Season { Season(invited_seed() else random_seed()) }
