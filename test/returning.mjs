@@ -1,25 +1,51 @@
 #!/usr/bin/env node
 // A real reload lets go of the brush, and the welcome screen that follows fits the same screens as
-// a studio does, with all that it can ever say.
+// a studio does, with all that it can ever say. So does the one in a page that has been overtaken,
+// which is returned to by a real tab and a real Back.
 import assert from "node:assert/strict"
 import { until, withBrowser } from "./chromium.mjs"
 import { phones, screens } from "./looking.mjs"
 
 // Runs in the page. If nothing can scroll, it doesn't matter where a reload leaves the page.
-function faults() {
+function faults(needed) {
   const found = []
   const page = document.documentElement
   if (page.scrollWidth > page.clientWidth) found.push("the page is too wide")
   if (page.scrollHeight > innerHeight) found.push("the page is too tall")
-  for (const selector of [".damaged", "#kept", ".grand", ".link", ".best"]) {
+  for (const selector of needed) {
     const box = document.querySelector(selector).getBoundingClientRect()
     if (box.height === 0 || box.top < 0 || box.left < 0) found.push(`${selector} is out of sight`)
   }
   return found
 }
 
+// These are at the edges of the welcome screen's own layouts.
+const edges = [640, 641, 992, 993].flatMap(width => [550, 672, 673].map(high => [width, high]))
+
+async function expectToFit(tab, needed) {
+  const wrong = []
+  await tab.call("Emulation.setScrollbarsHidden", { hidden: true })
+  for (const [width, height] of [...screens, ...phones, ...edges]) {
+    const metrics = { width, height, deviceScaleFactor: 1, mobile: false }
+    await tab.call("Emulation.setDeviceMetricsOverride", metrics)
+    const [fault] = await tab.run(`(${faults})(${JSON.stringify(needed)})`)
+    if (fault) wrong.push(`${width} by ${height}: ${fault}`)
+  }
+  assert.deepEqual(wrong, [])
+}
+
 const offersToCarryOn = tab =>
   until("the season is offered", async () => (await tab.text(".grand")) === "Carry on")
+
+async function carryOn(tab) {
+  await offersToCarryOn(tab)
+  await tab.run(`document.querySelector(".grand").click()`)
+  await until("the season is carried on", () => tab.text(".purse"))
+}
+
+const line = "You have played on in another page."
+const givesWay = tab =>
+  until("the page gives way", async () => (await tab.text(".overtaken")) === line)
 
 // With 25 touches on every feature, this is the fifth wedding.
 const works = Array(5).fill({ strokes: Array(6).fill(25) })
@@ -29,25 +55,30 @@ await withBrowser(async openStudio => {
   const tab = await openStudio()
   await tab.space("keyDown")
   await tab.call("Page.reload")
-  await offersToCarryOn(tab)
-  await tab.run(`document.querySelector(".grand").click()`)
-  await until("the studio opens", () => tab.text("#brush"))
+  await carryOn(tab)
   assert.equal(await tab.text("#brush"), "Hold to flatter the eyes")
 
   await tab.run(`localStorage.season = '${bookmark}'; localStorage["best purse"] = 12345`)
   await tab.run(`location.search = "?season=abc"`)
   await offersToCarryOn(tab)
   assert.equal(await tab.text("#kept"), "Commission 5 of 5, with 3,075 crowns.")
+  await expectToFit(tab, [".damaged", "#kept", ".grand", ".link", ".best"])
 
-  // These are at the edges of the welcome screen's own layouts.
-  const edges = [640, 641, 992, 993].flatMap(width => [550, 672, 673].map(high => [width, high]))
-  const wrong = []
-  await tab.call("Emulation.setScrollbarsHidden", { hidden: true })
-  for (const [width, height] of [...screens, ...phones, ...edges]) {
-    const metrics = { width, height, deviceScaleFactor: 1, mobile: false }
-    await tab.call("Emulation.setDeviceMetricsOverride", metrics)
-    const [fault] = await tab.run(`(${faults})()`)
-    if (fault) wrong.push(`${width} by ${height}: ${fault}`)
-  }
-  assert.deepEqual(wrong, [])
+  await carryOn(tab)
+  await tab.run(`location.search = "?season=1"`)
+  await carryOn(tab)
+  await tab.run("history.back()")
+  await givesWay(tab)
+  await expectToFit(tab, [".overtaken", "#kept", ".grand", ".link", ".best"])
+
+  await tab.run(`location.search = "?season=1"`)
+  await until("the link is opened", async () => !(await tab.text(".overtaken")))
+  await carryOn(tab)
+  const other = await openStudio(14)
+  await other.run(`localStorage["best purse"] = 12345`)
+  await tab.call("Page.bringToFront")
+  await givesWay(tab)
+  await until("the best purse is shown", () => tab.text(".best"))
+  assert.equal(await tab.text("#kept"), "This replaces your unfinished season.")
+  await expectToFit(tab, [".overtaken", "#kept", ".grand", ".best"])
 })
