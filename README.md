@@ -55,10 +55,16 @@ These are for commissions two to five.
 - A link to the kept season carries it on, and a damaged link offers it too. A link to another
   season warns that it replaces yours, which it does only when you take up the brush. Opening a link
   and pressing nothing never costs you your season.
-- Tabs play on their own, and the season that was begun last is the one that's kept. If two tabs are
-  playing it, whichever is further on is kept. So a forgotten tab can't overwrite newer work.
+- **Only one page plays:** the one where you last pressed "Take up the brush", "Carry on" or "Paint
+  a new season". Any other that's in mid-season changes nothing that's kept, even if its voyage ends.
+  It goes back to the welcome screen, which adds "You have played on in another page." in place of
+  any line about a damaged link.
+- A gallery stays as it is. While another season is unfinished, it warns that "Paint a new season"
+  replaces that.
+- If a welcome screen has missed what another page did, and its button or its warning is wrong, a
+  press of that button only puts the screen right.
 - If what's kept can't be read, or the browser keeps nothing, the game starts afresh and says
-  nothing of it.
+  nothing of it. Where nothing is kept, each page plays on its own.
 
 ## Holding the brush
 
@@ -82,13 +88,16 @@ too short for its usual layout, the hint, the legend and the letter go below. So
 who stays ashore, there and on any phone. At the dock, the passengers, their marks, the passion, the
 price and the button are in sight together. At a wedding on a small screen, the Maestro comes after
 the button. On the welcome screen, where you were, "Carry on" and "Paint a new season" are in sight
-together. To make room, that screen leaves out how to play, as it does in any window that's under
-993 wide or 673 high. A device with only a touch screen isn't told to hold Space.
+together, and so is the line about another page with whatever buttons it has. To make room, those
+screens leave out how to play, as they do in any window that's under 993 wide or 673 high. A device
+with only a touch screen isn't told to hold Space.
 
 ## Limits
 
-- A tab whose season has been replaced, or overtaken, in another tab isn't told so. It can be played
-  on, but a reload there offers the kept season instead.
+- If the browser has dropped a page, and loads it afresh when you return, a gallery is gone as it is
+  after a reload. The line about another page then needs a browser with the Navigation API.
+- A browser has no lock on what it keeps. If two pages save within a few milliseconds, one save may
+  be lost, and both pages may go back to the welcome screen.
 - The Maestro doesn't always find the best portrait. In the first 100 seasons, his touches in
   commissions two to five earned 0.8% less than the best on average, and 12% less at worst. In 24 of
   those 400 he paid a bribe that a perfect painter could have matched without.
@@ -137,16 +146,15 @@ These are **proved,** for every face, ship and season:
 - "Carry on" gives the commission, screen, passengers, painted faces, bribes and purse that were
   last kept. The season is played again from its number, touches and bribes, and the result is
   checked on every load. That the check always passes is only tested.
-- A move in any tab never gives the kept season a different number, or takes it back a screen. It
-  drops the kept season only on reaching the gallery of a season with that number. That the page
-  keeps its moves by this rule is only tested.
+- A page counts as overtaken once another's press has been kept. If it doesn't, then what's kept is
+  the season just as that page left it, or else the browser's data has been cleared. A page that's
+  alone is never overtaken. That an overtaken page makes no move is only tested.
 
 The proofs leave these gaps:
 
-- **They follow one tab at a time,** apart from the last rule, which knows a season only by its
-  number. So it isn't proved that a forgotten tab can't overwrite newer work, and today it can. A
-  tab with the same number can replace your kept portraits, bribes and purse, or erase a later
-  attempt at that season. So can a page that you return to with Back. REVIEWS.md has the cases.
+- **They follow one page at a time.** The last rule says when a page has to stop. That several pages
+  together never undo a feature, a bribe or a wedding, or bring back a finished season, is only
+  tested.
 - **They cover the rules, and not the page.** Nothing proves what is drawn, when a stroke starts or
   ends, or that the page changes its season only by the proved moves, which are the methods of
   `Season`. The compiler does check that only progress.stet can change that season. It also checks
@@ -158,8 +166,12 @@ The proofs leave these gaps:
 These are **only tested:**
 
 - That progress.stet never takes a season back, repaints a fixed feature or changes who sails after
-  the dock, and replaces a season that's begun only from the gallery. This is checked after every
-  event of every page test, and one of those leaves the page on every screen of a season.
+  the dock, and replaces a season that's begun only from the gallery or on being overtaken. This is
+  checked after every event of every page test, and one of those leaves the page on every screen of
+  a season.
+- That only one page plays. Three pages are pressed, opened and reloaded at random, and what's kept
+  and what each shows are compared with a plain model after every step. Other tests try Back, a page
+  that missed another's play on each kind of screen, and storage that's full or cleared.
 - That every move is kept, and that a reload leads back to the same feature. Generated seasons are
   read back after every stroke and screen. The page is reloaded on each kind of screen, in the
   middle of a stroke, beside a second tab, and with storage that's damaged or full.
@@ -175,7 +187,7 @@ These are **only tested:**
 - That the studio fits and is legible, with no text under 10 pixels. test/fitting.mjs tries six
   phones at every feature of two seasons, and about 200 screens with each size of ship.
   test/docking.mjs tries those screens at the docks, and in one studio after a bribe, and
-  test/returning.mjs at the welcome screen that offers to carry on.
+  test/returning.mjs at the welcome screens that offer to carry on or tell of another page.
 - That holding and letting go make the right touches and move on once, even when they're early,
   interrupted or doubled. Two keys, the mouse, bare clicks and the modifiers are compared with a
   plain model, and each way of holding is tried with a second key or mouse button down. After each
@@ -200,7 +212,7 @@ It's all in site/src, apart from the test scripts in test/.
 |-|-|
 | The rules | face, ship, portrait, commission, season |
 | Dealing and judging | casting, maestro, reading, honors |
-| State and input | progress, bookmark, game, sound |
+| State and input | progress, bookmark, shelf, history, game, sound |
 | Screens | app, welcome, dock, studio, arrival, gallery |
 | Their parts | letter, passengers, gauge, apprentice, tally, harbor |
 | Drawings and prose | figure, costume, painting, scenery, people, words |
