@@ -232,3 +232,25 @@ test "nor if another wrong person is wed" {
   expect tab.is_visible("You lose your fee of 457 crowns.") and tab.texts(purse) == ["Purse: 95"]
   expect tab.texts(reckoning) == ["Your 80 crowns bought nothing."]
 }
+
+test "Space that's held as the ship comes in doesn't dismiss the wedding" {
+  set_time_limit(120s)
+  (pressed_at, words, held_for) =
+    each((6300ms, "Queen Hildegund peers at the neck…", 1500ms), (1s, "Six weeks at sea…", 6800ms))
+  tab = begin()
+  paint(tab, [0, 0, 0, 0, 0, 0])
+  wait(1s)
+  tab.press("enter")
+  wait(pressed_at)
+  expect tab.texts(headline) == [words] and tab.is_focused("Skip to the wedding")
+  tab.key_down("space")
+  for _ in 0..held_for.ms() / 100 {
+    wait(100ms)
+    tab.key_repeat("space")
+  }
+
+  tab.key_up("space")
+  expect tab.is_visible("You are paid 25 crowns.")
+  tab.press("space")
+  expect tab.is_visible("Let them all sail")
+}
