@@ -74,8 +74,8 @@ These are for commissions two to five.
   at 600 ms it's a stroke, and makes its first touch then. If it's let go sooner, or the page is
   left, it spends nothing. Of several such presses, the oldest that's still down gets the brush, and
   a later press does nothing while one is waiting.
-- A key that was already down on the last screen does nothing, and nor does Space or Enter that's
-  pressed with Ctrl, Alt or Meta.
+- On every screen, a key that was already down does nothing, whether it repeats or is let go. Space
+  or Enter that's pressed with Ctrl, Alt or Meta starts no stroke.
 - A bare click, which software sends with no press or release, takes up the brush. Only the next
   one, or leaving the page, lets it go. It does nothing in a screen's first 400 ms, or while
   something else holds the brush or is waiting to.
@@ -193,6 +193,8 @@ These are **only tested:**
   plain model, and each way of holding is tried with a second key or mouse button down. After each
   event, tests check that the brush moves only while it's held, and is held only while there's a
   feature to paint.
+- That a key that was already down does nothing. Space, Enter and Tab are each held over onto every
+  kind of screen.
 - That leaving the page counts as letting go. Only test/leaving.mjs tries losing the focus and being
   hidden separately.
 - That a season's number always gives the same commissions, and that its link opens them. Season 1
@@ -212,7 +214,7 @@ It's all in site/src, apart from the test scripts in test/.
 |-|-|
 | The rules | face, ship, portrait, commission, season |
 | Dealing and judging | casting, maestro, reading, honors |
-| State and input | progress, bookmark, shelf, history, game, sound |
+| State and input | progress, bookmark, shelf, history, game, keys, sound |
 | Screens | app, welcome, dock, studio, arrival, gallery |
 | Their parts | letter, passengers, gauge, apprentice, tally, harbor |
 | Drawings and prose | figure, costume, painting, scenery, people, words |

@@ -8,6 +8,7 @@ import ./commission { Commission }
 import ./dock { Dock }
 import ./gallery { Gallery }
 import ./game
+import ./keys
 import ./maestro
 import ./progress
 import ./season { Season, commission_count }
@@ -34,7 +35,7 @@ claim never uses Commission.bribe except [game.leave_dock, Bookmark.replay, maes
 claim never uses progress.keep except [progress.begin_turn, progress.play]
 
 view Page() {
-  <main class="dark" on.keydown={hear_key(event)} on.keyup={game.release(:key(event.code))}>
+  <main class="dark" on.keydown={hear_key_down(event)} on.keyup={hear_key_up(event)}>
     if game.has_begun { <Masthead/> }
     match game.season.stage {
       :dock => <Dock/>
@@ -46,12 +47,16 @@ view Page() {
   </main>
 }
 
-fn hear_key(event: KeyEvent) {
-  // A held Enter would otherwise press the button of each screen as it appeared.
-  if event.key == "Enter" and event.repeat { event.prevent_default() }
+fn hear_key_down(event: KeyEvent) {
+  keys.hear_down(event)
 
   // Space holds the brush even if a click on the wall has taken the focus from its button.
   if event.key == " " and event.target_is_self and game.is_in_studio { hold_key(event) }
+}
+
+fn hear_key_up(event: KeyEvent) {
+  keys.hear_up(event)
+  game.release(:key(event.code))
 }
 
 view Masthead() {

@@ -2,6 +2,7 @@
 import browser
 import storage
 import ./face { feature_count }
+import ./keys
 import ./people { People }
 import ./progress
 import ./season { Stage }
@@ -21,6 +22,7 @@ pub live best_purse = storage.slot("best purse", 0)
 action settle() {
   restart if running
 
+  keys.begin_screen()
   await sleep(400ms)
 }
 
@@ -85,6 +87,7 @@ task give_way {
   @early_grips.clear()
   @choice = none
   @compared_count = 0
+  keys.begin_screen()
   progress.give_way()
 }
 
