@@ -125,3 +125,34 @@ test "a season can be carried on by keyboard alone, on the smallest screens" {
   expect tab.is_visible("This replaces your unfinished season.")
   expect_in_sight(tab, ["#kept", ".grand"], width, height)
 }
+
+fn expect_wedding_in_sight(tab: BrowserTab, width: Int, height: Int) {
+  expect tab.texts(css(".verdict h2, .payment, .grand")) == [
+    "Archduke Pomfret marries Infanta Isaura!",
+    "You are paid 185 crowns.",
+    "Take the next commission",
+  ]
+  expect_in_sight(
+    tab,
+    [".picture", ".alive .brow", ".verdict h2", ".payment", ".grand"],
+    width,
+    height,
+  )
+}
+
+test "a phone shows the harbor with its words, and then the couple with the verdict" {
+  set_time_limit(120s)
+  (width, height) = each((660, 360), (667, 375), (844, 390), (320, 550))
+  tab = reach_second_dock()
+  tab.resize(width, height)
+  bribe(tab, "cook")
+  paint(tab, [40, 0, 0, 0, 0, 40], pace: 45ms)
+  go_on(tab)
+  expect tab.is_visible("185 crowns are at stake.") and tab.is_focused("Skip to the wedding")
+  expect_in_sight(tab, [".harbor", "[role='status']", ".link"], width, height)
+  go_on(tab)
+  expect_wedding_in_sight(tab, width, height)
+  tab.reload()
+  carry_on(tab, "Commission 2 of 5, with 280 crowns.", width, height)
+  expect_wedding_in_sight(tab, width, height)
+}
