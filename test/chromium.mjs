@@ -1,7 +1,7 @@
 // Drives the built site in Chromium, for the scripts that need what a page test can't give.
 import assert from "node:assert/strict"
 import { spawn } from "node:child_process"
-import { once } from "node:events"
+import { EventEmitter, once } from "node:events"
 import { mkdtemp, readFile, rm } from "node:fs/promises"
 import { createServer } from "node:http"
 import { tmpdir } from "node:os"
@@ -35,11 +35,15 @@ function startChromium(profile) {
   })
   const exited = once(child, "exit")
   const waiting = []
+  const events = new EventEmitter()
   let unread = ""
   child.stdio[4].setEncoding("utf8").on("data", chunk => {
     const messages = (unread + chunk).split("\0")
     unread = messages.pop()
-    for (const message of messages.map(text => JSON.parse(text))) waiting[message.id]?.(message)
+    for (const message of messages.map(text => JSON.parse(text))) {
+      if (message.method) events.emit(`${message.method} ${message.sessionId}`)
+      else waiting[message.id](message)
+    }
   })
 
   async function call(method, params, sessionId) {
@@ -51,7 +55,7 @@ function startChromium(profile) {
     return result
   }
 
-  return { call, stop: () => (child.kill(), exited) }
+  return { call, events, stop: () => (child.kill(), exited) }
 }
 
 async function openTab(chromium, url) {
@@ -66,9 +70,20 @@ async function openTab(chromium, url) {
   const run = async expression =>
     (await call("Runtime.evaluate", { expression, awaitPromise: true, returnByValue: true }))
       .result.value
+
+  // An expression fails if the page goes while it's running, so this waits for the next page.
+  async function navigate(expression) {
+    await call("Page.enable")
+    const signal = AbortSignal.timeout(60_000)
+    const arrived = once(chromium.events, `Page.frameNavigated ${sessionId}`, { signal })
+    await run(`void setTimeout(() => ${expression})`)
+    await arrived
+  }
+
   return {
     call,
     run,
+    navigate,
     text: selector => run(`document.querySelector("${selector}")?.textContent`),
     space: type => call("Input.dispatchKeyEvent", { type, key: " ", windowsVirtualKeyCode: 32 }),
   }

@@ -54,25 +54,24 @@ const bookmark = JSON.stringify({ seed: 1, works, stage: "wedding" })
 await withBrowser(async openStudio => {
   const tab = await openStudio()
   await tab.space("keyDown")
-  await tab.call("Page.reload")
+  await tab.navigate("location.reload()")
   await carryOn(tab)
   assert.equal(await tab.text("#brush"), "Hold to flatter the eyes")
 
   await tab.run(`localStorage.season = '${bookmark}'; localStorage["best purse"] = 12345`)
-  await tab.run(`location.search = "?season=abc"`)
+  await tab.navigate(`location.search = "?season=abc"`)
   await offersToCarryOn(tab)
   assert.equal(await tab.text("#kept"), "Commission 5 of 5, with 3,075 crowns.")
   await expectToFit(tab, [".damaged", "#kept", ".grand", ".link", ".best"])
 
   await carryOn(tab)
-  await tab.run(`location.search = "?season=1"`)
+  await tab.navigate(`location.search = "?season=1"`)
   await carryOn(tab)
-  await tab.run("history.back()")
+  await tab.navigate("history.back()")
   await givesWay(tab)
   await expectToFit(tab, [".overtaken", "#kept", ".grand", ".link", ".best"])
 
-  await tab.run(`location.search = "?season=1"`)
-  await until("the link is opened", async () => !(await tab.text(".overtaken")))
+  await tab.navigate(`location.search = "?season=1"`)
   await carryOn(tab)
   const other = await openStudio(14)
   await other.run(`localStorage["best purse"] = 12345`)
