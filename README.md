@@ -86,8 +86,13 @@ From 320 by 550 upright, and from 660 by 360 sideways, the portrait, its fee, th
 the apprentice's remark, the passion and every passenger are in sight together. On a screen that's
 too short for its usual layout, the hint, the legend and the letter go below. So does the line on
 who stays ashore, there and on any phone. At the dock, the passengers, their marks, the passion, the
-price and the button are in sight together. At a wedding on a small screen, the Maestro comes after
-the button. On the welcome screen, where you were, "Carry on" and "Paint a new season" are in sight
+price and the button are in sight together.
+
+A voyage shows the harbor, its words and its button. A wedding shows the portrait, the couple's
+faces, who marries whom, the pay and the button. Each opens at the top of the page and needs no
+scrolling, though the doubts and the Maestro may go below.
+
+On the welcome screen, where you were, "Carry on" and "Paint a new season" are in sight
 together, and so is the line about another page with whatever buttons it has. To make room, those
 screens leave out how to play, as they do in any window that's under 993 wide or 673 high. A device
 with only a touch screen isn't told to hold Space.
@@ -188,6 +193,7 @@ These are **only tested:**
   phones at every feature of two seasons, and about 200 screens with each size of ship.
   test/docking.mjs tries those screens at the docks, and in one studio after a bribe, and
   test/returning.mjs at the welcome screens that offer to carry on or tell of another page.
+  test/arriving.mjs tries them at a voyage and a wedding, with the longest words and a scrollbar.
 - That holding and letting go make the right touches and move on once, even when they're early,
   interrupted or doubled. Two keys, the mouse, bare clicks and the modifiers are compared with a
   plain model, and each way of holding is tried with a second key or mouse button down. After each

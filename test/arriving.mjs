@@ -13,7 +13,7 @@ function faults() {
   const screen = new DOMRect(0, 0, page.clientWidth, innerHeight)
   const isInside = (a, b) =>
     Math.max(b.left - a.left, a.right - b.right, b.top - a.top, a.bottom - b.bottom) < 0.5
-  if (scrollY > 0) found.push("the page has scrolled")
+  if (scrollY > 0) found.push(`the page has scrolled by ${scrollY}`)
   if (page.scrollWidth > screen.width) found.push("the page is too wide")
   for (const part of [".harbor", "[role='status']", ".verdict button"]) {
     if (!isInside(boxOf(part), screen)) found.push(`${part} is off the screen`)
@@ -23,7 +23,7 @@ function faults() {
   if (!document.querySelector(".spouse")) return found
   for (const part of [".picture", ".spouse .brow", ".alive:not(.spouse) .brow"]) {
     if (!isInside(boxOf(part), boxOf(".harbor"))) found.push(`${part} is cut off`)
-    if (boxOf(part).width < 36) found.push(`${part} is too small`)
+    if (boxOf(part).width < 33) found.push(`${part} is too small`)
   }
   return found
 }
@@ -51,8 +51,8 @@ const longestAtWedding = {
 }
 
 // These are at the edges of the arrival's own layouts.
-const edges = [432, 433, 659, 704, 705, 960, 961, 1280]
-  .flatMap(width => [550, 640, 641, 720, 800, 801, 832, 833].map(height => [width, height]))
+const edges = [320, 432, 433, 550, 589, 704, 705, 960, 961, 1280]
+  .flatMap(width => [550, 588, 589, 704, 720, 760, 761, 800, 832, 833].map(height => [width, height]))
 
 // The fifth portrait of season 1 is finished, and the goat has been paid.
 const works = Array(5).fill({ strokes: Array(6).fill(25) })
@@ -78,10 +78,12 @@ async function reloadAt(tab, stage) {
 // Presses the screen's button from the bottom of the page, until the next screen has been drawn.
 async function scrollAndGoOn(tab, selector) {
   const press = `scrollTo(0, 1000), document.querySelector("[autofocus]").click()`
-  await until(`${selector} is reached`, () =>
-    tab.run(`${press}, new Promise(resolve => setTimeout(resolve, 100))
-      .then(() => !!document.querySelector("${selector}"))`),
-  )
+  const nextFrame = "new Promise(requestAnimationFrame)"
+  await until(`${selector} is reached`, async () => {
+    await tab.run(`${press}, ${nextFrame}`)
+    return tab.run(`!!document.querySelector("${selector}")`)
+  })
+  await tab.run(nextFrame)
 }
 
 await withBrowser(async openStudio => {

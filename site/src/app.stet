@@ -1,5 +1,6 @@
 // A game in which a court painter flatters a portrait, but not so much that the wrong person is
 // wed.
+import browser
 import icons { Icon }
 import site
 import ./arrival { Arrival }
@@ -62,10 +63,11 @@ fn hear_key_up(event: KeyEvent) {
 view Masthead() {
   // On a small screen, the page may have been scrolled to reach the last screen's button.
   task start_at_top {
-    restart on game.is_in_studio, game.season.stage is :dock | :gallery
+    restart on game.season.stage
 
-    // A wedding that's carried on has scrolled to its verdict, as any wedding does.
-    if game.season.stage == :wedding { return }
+    // After a reload, the router goes on restoring the old scroll until it hears from the player,
+    // and it doesn't count a bare click.
+    _ = await window.dispatch_event(browser.Event("wheel"))
     await next_draw()
     Window.scroll_to("top")
   }

@@ -4,7 +4,7 @@
   align-content: start;
   align-items: start;
   gap: 0.9rem 1.8rem;
-  width: min(100%, max(58rem, (100dvh - 29.5rem) * 3.75));
+  width: min(100%, max(58rem, (100dvh - 32rem) * 3.75));
   margin-inline: auto;
 }
 
@@ -54,7 +54,29 @@ thead th { color: var(--faded-ink); font-style: italic }
   .rival { grid-template-areas: "miniature words" "touches touches" }
 }
 
-/* The page scrolls to the button as it takes the focus, so that has to be near the verdict. */
-@media (max-width: 60rem) and (max-height: 52rem), (max-height: 30rem) {
+/* The harbor, the verdict and the button have to fit the screen together, so on these screens the
+   Maestro comes after them. test/arriving.mjs tries the edges of each layout. */
+@media (max-width: 60rem) and (max-height: 52rem), (max-height: 47.5rem) {
   .rival { order: 1; margin-top: 0.3rem }
+}
+
+@media (max-height: 36.8rem) {
+  .arrival { row-gap: 0.4rem }
+  .verdict { padding: 0.5rem 0.8rem 0.8rem; line-height: 1.2 }
+  [role="status"] { gap: 0.2rem }
+  h2 { font-size: 1.2rem }
+  .payment { font-size: 1.1rem }
+  button.grand { padding-inline: 0.6rem; font-size: 1.1rem }
+
+  /* The button goes beside the words, and the harbor has the height that is left. */
+  @media (orientation: landscape) {
+    .arrival {
+      grid-template-columns: minmax(0, 1fr);
+      width: min(100%, max(38rem, (100dvh - var(--masthead-height) - 9.5rem) * 3.75));
+    }
+
+    .arrival :global(.tally) { order: 1 }
+    .verdict { grid-template-columns: minmax(0, 1fr) 10.5rem; align-items: center }
+    .rival { grid-column: 1 / -1 }
+  }
 }

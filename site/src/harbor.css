@@ -21,13 +21,14 @@ svg { display: block; width: 100% }
 @keyframes step-up { from { translate: -70px 40px; opacity: 0 } }
 @keyframes beat { to { scale: 1.18 } }
 
-/* A phone has room for half of the harbor, so it watches the ship come in and then turns to the quay. */
-@media (max-width: 44rem) {
+/* An upright phone has room for half of the harbor, so it watches the ship come in and then turns to
+   the quay. A wedding doesn't wait for that. */
+@media (max-width: 44rem) and (orientation: portrait) {
   svg { width: 180%; max-width: none; translate: -44.4% }
 }
 
-@media (max-width: 44rem) and (prefers-reduced-motion: no-preference) {
-  svg { animation: turn-to-quay 3s ease-in-out }
+@media (max-width: 44rem) and (orientation: portrait) and (prefers-reduced-motion: no-preference) {
+  svg:not(:has(.spouse)) { animation: turn-to-quay 3s ease-in-out }
 }
 
 @keyframes turn-to-quay { 0%, 65% { translate: 0 } }
