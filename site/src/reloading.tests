@@ -229,6 +229,19 @@ test "if the browser keeps nothing, the game plays on and doesn't complain" {
   expect_nothing_kept(tab)
 }
 
+test "nor does it complain of the sound or the best purse" {
+  set_time_limit(120s)
+  tab = open_blank_tab()
+  tab.resize(320, 550)
+  tab.set_storage_full(true)
+  tab.visit("/?season=1")
+  go_on(tab)
+  tab.click("Sound")
+  notice = "Your changes couldn't be saved on this device."
+  always(() => not tab.has_text(css("body"), notice), () => play_honestly(tab))
+  expect tab.attribute("Sound", "aria-pressed") == "false" and tab.texts(css("dd"))[0] == "125"
+}
+
 test "a welcome screen that was left open carries on from the latest move" {
   first = paint_two_features()
   second = open_tab("/")
