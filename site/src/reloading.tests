@@ -242,6 +242,48 @@ test "nor does it complain of the sound or the best purse" {
   expect tab.attribute("Sound", "aria-pressed") == "false" and tab.texts(css("dd"))[0] == "125"
 }
 
+// Switches the sound on and off, looks away, and goes on by one feature or one screen.
+fn use_every_control(tab: BrowserTab) -> List<Text> {
+  var shown = List<Text>()
+  for _ in 0..2 {
+    tab.click("Sound")
+    tab.hide()
+    tab.show()
+    shown.push(tab.screen())
+  }
+
+  tab.press_in(css("[autofocus]"), "space")
+  shown + [tab.screen()]
+}
+
+test "whenever storage fills up, every screen is as it is in a browser with room" {
+  set_time_limit(120s)
+  usual = begin(browser: "usual")
+  tab = begin()
+
+  // A commission is six features and four screens, and the last leads to the gallery.
+  fills_at = each(0, 25, 47)
+  for step in 0..50 {
+    if step == fills_at { tab.set_storage_full(true) }
+    expect use_every_control(tab) == use_every_control(usual)
+    wait(500ms)
+  }
+
+  expect tab.texts(css("dd"))[2] == "125"
+}
+
+test "after storage has filled, a reload offers the last move that fitted" {
+  tab = paint_two_features()
+  tab.set_storage_full(true)
+  deliver(tab, [30, 0, 0, 0])
+  expect tab.texts(purse) == ["Purse: 85"]
+  tab.reload()
+  carry_on(tab, 1, 0)
+  expect tab.is_visible("Fee: 55 crowns") and tab.is_focused("Hold to flatter the nose")
+  paint(tab, [5])
+  expect tab.is_visible("Fee: 60 crowns")
+}
+
 test "a welcome screen that was left open carries on from the latest move" {
   first = paint_two_features()
   second = open_tab("/")
