@@ -64,7 +64,8 @@ These are for commissions two to five.
 - If a welcome screen has missed what another page did, and its button or its warning is wrong, a
   press of that button only puts the screen right.
 - If what's kept can't be read, or the browser keeps nothing, the game starts afresh and says
-  nothing of it. Where nothing is kept, each page plays on its own.
+  nothing of it, or of the sound and the best purse. Where nothing is kept, each page plays on its
+  own.
 
 ## Holding the brush
 
@@ -99,6 +100,8 @@ with only a touch screen isn't told to hold Space.
 
 ## Limits
 
+- If storage fills up in mid-season, the game plays on and says nothing. A reload then offers the
+  last move that fitted.
 - If the browser has dropped a page, and loads it afresh when you return, a gallery is gone as it is
   after a reload. The line about another page then needs a browser with the Navigation API.
 - A browser has no lock on what it keeps. If two pages save within a few milliseconds, one save may
@@ -180,6 +183,8 @@ These are **only tested:**
 - That every move is kept, and that a reload leads back to the same feature. Generated seasons are
   read back after every stroke and screen. The page is reloaded on each kind of screen, in the
   middle of a stroke, beside a second tab, and with storage that's damaged or full.
+- That full storage changes nothing that's shown. A season is played beside one in a browser with
+  room, and the sound is switched on every screen.
 - That opening a link and pressing nothing leaves the kept season as it was. Four kinds of address
   are tried, with the season left on each kind of screen.
 - Choosing at the dock, by pointer, finger and keyboard. After each event, tests check that whoever

@@ -15,7 +15,7 @@ pub live commission = @season.commission()
 pub live people = People.of(@season.seed, @season.index)
 pub live is_in_studio = @has_begun and @season.stage == :studio
 pub live can_paint = @is_in_studio and not @commission.portrait.is_finished()
-pub live best_purse = storage.slot("best purse", 0)
+pub live best_purse = storage.slot("best purse", 0, shows_notice: false)
 
 // For a moment after a screen appears, it acts on no presses. Otherwise a double click could skip a
 // wedding, or spend the first feature of the next portrait.

@@ -2,7 +2,7 @@
 import browser
 import storage
 
-pub live is_on = storage.slot("sound", true)
+pub live is_on = storage.slot("sound", true, shows_notice: false)
 
 // A browser allows sound only after a click or a key press, so this is made for the first note.
 var audio: AudioContext? = none
