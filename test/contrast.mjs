@@ -1,8 +1,9 @@
 #!/usr/bin/env node
-// With forced colors, dark or light, the ruler and the bars of doubts are plain to see. A page test
-// can't force colors or read the screen's pixels, so this drives the built site in Chromium.
+// With forced colors, dark or light, the ruler, the bars of doubts and any other marks are plain to
+// see. A page test can't force colors or read the screen's pixels, so this drives the built site.
 import assert from "node:assert/strict"
 import { until, withBrowser } from "./chromium.mjs"
+import { goOnTo } from "./looking.mjs"
 
 // Runs in the page. For each pixel of two pictures, says whether their contrast is at least 3 to 1.
 async function contrasts(pictures) {
@@ -76,6 +77,37 @@ function setColors(tab, scheme, forced) {
   return tab.call("Emulation.setEmulatedMedia", { features })
 }
 
+// Runs in the page. A mark is a colored box that is part of a picture, or has nothing in it.
+function findMarks() {
+  window.marks = [...document.querySelectorAll("main *:not(svg, svg *)")].filter(element => {
+    const { backgroundColor, backgroundImage } = getComputedStyle(element)
+    const isColored = backgroundColor !== "rgba(0, 0, 0, 0)" || backgroundImage !== "none"
+    const isPicture = element.closest("[role='img'], [aria-hidden='true']")
+    const isEmpty = element.textContent === "" && element.childElementCount === 0
+    return isColored && (isPicture || isEmpty) && element.getBoundingClientRect().width >= 2
+  })
+  return window.marks.map(mark => mark.classList[0] ?? mark.textContent)
+}
+
+// Whatever marks the screen has in its usual colors have to show in forced ones.
+async function expectEveryMark(tab, scheme, where) {
+  await setColors(tab, scheme, "none")
+  const names = await tab.run(`(${findMarks})()`)
+  await setColors(tab, scheme, "active")
+  for (const [i, name] of names.entries()) {
+    await expectPlain(tab, `marks[${i}]`, `${scheme}, ${where}: ${name}`)
+  }
+  return names.length
+}
+
+// These are the screens of the fourth commission, which has the fullest ship.
+const earlier = Array(3).fill({ strokes: Array(6).fill(25) })
+const places = [
+  { stage: "dock", works: [...earlier, { strokes: [] }] },
+  { stage: "studio", works: [...earlier, { strokes: [25] }] },
+  { stage: "wedding", works: [...earlier, earlier[0]] },
+]
+
 await withBrowser(async openStudio => {
   for (const scheme of ["dark", "light"]) {
     const tab = await openStudio()
@@ -93,6 +125,16 @@ await withBrowser(async openStudio => {
     const doubts = `[...document.querySelectorAll(".doubts")].map(it => it.textContent)`
     assert.deepEqual(await tab.run(doubts), ["400", "2,839", "4,615"])
     await expectAllPlain(tab, ".share:first-child", 3, scheme)
+
+    for (const place of places) {
+      await carryOnAt(tab, place)
+      const count = await expectEveryMark(tab, scheme, place.stage)
+      if (place.stage !== "dock") assert.ok(count > 0, `the ${place.stage} has no marks`)
+    }
+
+    await carryOnAt(tab, { stage: "wedding", works: Array(5).fill(earlier[0]) })
+    await goOnTo(tab, ".gallery")
+    await expectEveryMark(tab, scheme, "gallery")
   }
 })
 assert.deepEqual(wrong, [])
