@@ -81,7 +81,7 @@ These are for commissions two to five.
   one, or leaving the page, lets it go. It does nothing in a screen's first 400 ms, or while
   something else holds the brush or is waiting to.
 
-## Small screens
+## Small screens and high contrast
 
 From 320 by 550 upright, and from 660 by 360 sideways, the portrait, its fee, the ruler, the button,
 the apprentice's remark, the passion and every passenger are in sight together. On a screen that's
@@ -97,6 +97,9 @@ On the welcome screen, where you were, "Carry on" and "Paint a new season" are i
 together, and so is the line about another page with whatever buttons it has. To make room, those
 screens leave out how to play, as they do in any window that's under 993 wide or 673 high. A device
 with only a touch screen isn't told to hold Space.
+
+With forced colors, as in high-contrast mode, the ruler and the bars of doubts are drawn in your own
+colors, dark or light.
 
 ## Limits
 
@@ -213,6 +216,8 @@ These are **only tested:**
   the deal, or to the names, would change what shared links and kept seasons open. The address never
   names a season other than the one being played, and a link that opens no season says so.
 - That the best purse is kept, and counted only at the fifth wedding.
+- That the ruler, the bars of doubts and any other marks show with forced colors. test/contrast.mjs
+  compares their pixels with what's behind them, in Chromium's dark and light colors.
 
 Tests play the sound, but nothing checks how it sounds. The page hasn't been tried with a screen
 reader.

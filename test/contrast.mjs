@@ -79,14 +79,15 @@ function setColors(tab, scheme, forced) {
 
 // Runs in the page. A mark is a colored box that is part of a picture, or has nothing in it.
 function findMarks() {
-  window.marks = [...document.querySelectorAll("main *:not(svg, svg *)")].filter(element => {
+  window.boxes = [...document.querySelectorAll("main *:not(svg, svg *)")].filter(element => {
     const { backgroundColor, backgroundImage } = getComputedStyle(element)
     const isColored = backgroundColor !== "rgba(0, 0, 0, 0)" || backgroundImage !== "none"
     const isPicture = element.closest("[role='img'], [aria-hidden='true']")
     const isEmpty = element.textContent === "" && element.childElementCount === 0
-    return isColored && (isPicture || isEmpty) && element.getBoundingClientRect().width >= 2
+    return isColored && (isPicture || isEmpty)
   })
-  return window.marks.map(mark => mark.classList[0] ?? mark.textContent)
+  window.marks = boxes.filter(box => box.getBoundingClientRect().width >= 2)
+  return marks.map(mark => mark.classList[0] ?? mark.textContent)
 }
 
 // Whatever marks the screen has in its usual colors have to show in forced ones.
@@ -95,6 +96,8 @@ async function expectEveryMark(tab, scheme, where) {
   const names = await tab.run(`(${findMarks})()`)
   await setColors(tab, scheme, "active")
   for (const [i, name] of names.entries()) {
+    // The brush's mark lies over the sitter's pin, in any colors, so each is looked at alone.
+    await tab.run(`for (const it of boxes) it.style.opacity = it.contains(marks[${i}]) ? "" : 0`)
     await expectPlain(tab, `marks[${i}]`, `${scheme}, ${where}: ${name}`)
   }
   return names.length
@@ -119,6 +122,7 @@ await withBrowser(async openStudio => {
     await expectScale(tab, scheme)
     await expectAllPlain(tab, ".pin", 2, scheme)
     await expectAllPlain(tab, ".stroke", 1, scheme)
+    await expectAllPlain(tab, "button.icon", 1, scheme)
     await tab.space("keyUp")
 
     await carryOnAt(tab, { works: [{ strokes: [20, 0, 0, 0, 0, 0] }], stage: "wedding" })

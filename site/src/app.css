@@ -29,3 +29,8 @@ button.icon { background: none; color: var(--faint) }
   h1 { position: absolute; clip-path: inset(50%) }
   .progress { margin-right: auto }
 }
+
+/* The look leaves a pressed button its own color, which is too faint for a light screen. */
+@media (forced-colors: active) {
+  button.icon { color: ButtonText }
+}

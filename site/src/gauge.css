@@ -51,3 +51,19 @@
 }
 
 .ideal { color: #ff9a88; font-size: 1.3rem; line-height: 1rem }
+
+/* Forced colors take backgrounds away, so the ruler is drawn in the player's own colors. */
+@media (forced-colors: active) {
+  .ruler {
+    forced-color-adjust: none;
+    background:
+      linear-gradient(90deg, CanvasText 1px, #0000 0) 0 0 / 10% 60% repeat-x,
+      linear-gradient(90deg, CanvasText 1px, #0000 0) 0 0 / 2% 30% repeat-x;
+    box-shadow: inset 0 0 0 1px CanvasText;
+  }
+
+  .stroke { background: Highlight }
+  .stroke::after { background: CanvasText; box-shadow: 0 0 0 1px Canvas }
+  .pin { background: CanvasText }
+  .pin span { background: Canvas; box-shadow: inset 0 0 0 1px CanvasText; color: CanvasText }
+}

@@ -40,3 +40,8 @@ li {
 @media (max-height: 46rem) {
   .head { height: 2.3rem }
 }
+
+/* Forced colors take backgrounds away, so the bars are drawn in the player's own colors. */
+@media (forced-colors: active) {
+  .share { forced-color-adjust: none; background: CanvasText; box-shadow: inset -1px 0 Canvas; color: Canvas }
+}
