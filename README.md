@@ -56,9 +56,9 @@ These are for commissions two to five.
   season warns that it replaces yours, which it does only when you take up the brush. Opening a link
   and pressing nothing never costs you your season.
 - **Only one page plays:** the one where you last pressed "Take up the brush", "Carry on" or "Paint
-  a new season". Any other that's in mid-season changes nothing that's kept, even if its voyage ends.
-  It goes back to the welcome screen, which adds "You have played on in another page." in place of
-  any line about a damaged link.
+  a new season". Any other that's in mid-season changes nothing that's kept, even if its voyage
+  ends. It goes back to the welcome screen, which adds "You have played on in another page." in
+  place of any line about a damaged link.
 - A gallery stays as it is. While another season is unfinished, it warns that "Paint a new season"
   replaces that.
 - If a welcome screen has missed what another page did, and its button or its warning is wrong, a
@@ -93,9 +93,9 @@ A voyage shows the harbor, its words and its button. A wedding shows the portrai
 faces, who marries whom, the pay and the button. Each opens at the top of the page and needs no
 scrolling, though the doubts and the Maestro may go below.
 
-On the welcome screen, where you were, "Carry on" and "Paint a new season" are in sight
-together, and so is the line about another page with whatever buttons it has. To make room, those
-screens leave out how to play, as they do in any window that's under 993 wide or 673 high. A device
+On the welcome screen, where you were, "Carry on" and "Paint a new season" are in sight together.
+The line about another page is in sight with the buttons too. To make room, a welcome screen with
+either leaves out how to play, as it does in any window that's under 993 wide or 673 high. A device
 with only a touch screen isn't told to hold Space.
 
 With forced colors, as in high-contrast mode, the ruler and the bars of doubts are drawn in your own
@@ -157,9 +157,10 @@ These are **proved,** for every face, ship and season:
 - "Carry on" gives the commission, screen, passengers, painted faces, bribes and purse that were
   last kept. The season is played again from its number, touches and bribes, and the result is
   checked on every load. That the check always passes is only tested.
-- A page counts as overtaken once another's press has been kept. If it doesn't, then what's kept is
-  the season just as that page left it, or else the browser's data has been cleared. A page that's
-  alone is never overtaken. That an overtaken page makes no move is only tested.
+- A page is *overtaken* once the browser has kept a different press from the one that it last saw
+  there. If it isn't overtaken, the kept season is just as it left it, or else the browser's data
+  has been cleared. It's never overtaken while what's kept is unchanged. That the page keeps each
+  press, notices in time and then makes no move is only tested.
 
 The proofs leave these gaps:
 

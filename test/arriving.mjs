@@ -43,24 +43,29 @@ const longestAtSea = {
 
 const longestAtWedding = {
   ".verdict h2": "Margravine Grizelda marries Duchess Zenobia!",
-  ".verdict h2 + p": "The cousin only came to carry the luggage, and has already chosen new curtains.",
+  ".verdict h2 + p":
+    "The cousin only came to carry the luggage, and has already chosen new curtains.",
   ".payment": "You lose your fee of 2,745 crowns.",
   ".reckoning": "Money well spent: the chaplain would have been wed.",
-  ".rival p": "Your rival, the Maestro, would have sent this, and earned 2,545 crowns after paying " +
+  ".rival p":
+    "Your rival, the Maestro, would have sent this, and earned 2,545 crowns after paying " +
     "the chaplain 200 to stay ashore. He is not taking it well.",
 }
 
 // These are at the edges of the arrival's own layouts.
-const edges = [320, 432, 433, 550, 589, 704, 705, 960, 961, 1280]
-  .flatMap(width => [550, 588, 589, 704, 720, 760, 761, 800, 832, 833].map(height => [width, height]))
+const edges = [320, 432, 433, 550, 589, 704, 705, 960, 961, 1280].flatMap(width =>
+  [550, 588, 589, 704, 720, 760, 761, 800, 832, 833].map(height => [width, height]),
+)
 
 // The fifth portrait of season 1 is finished, and the goat has been paid.
 const works = Array(5).fill({ strokes: Array(6).fill(25) })
 works[4] = { ...works[4], ashore: "goat" }
 const bookmark = stage => JSON.stringify({ seed: 1, works, stage })
 
-const resize = (tab, [width, height]) =>
-  tab.call("Emulation.setDeviceMetricsOverride", { width, height, deviceScaleFactor: 1, mobile: false })
+function resize(tab, [width, height]) {
+  const metrics = { width, height, deviceScaleFactor: 1, mobile: false }
+  return tab.call("Emulation.setDeviceMetricsOverride", metrics)
+}
 
 const wrong = []
 

@@ -23,7 +23,7 @@ async function contrasts(pictures) {
   }))
 }
 
-// The rows of an element's pixels, each true if it stands out from what's there without the element.
+// The rows of an element's pixels, each true if it stands out from what's behind it.
 async function standingOut(tab, element) {
   const { x, y, width, height } = await tab.run(`${element}.getBoundingClientRect().toJSON()`)
   const clip = { x: Math.round(x), y: Math.round(y), width: Math.ceil(width), height, scale: 1 }
@@ -49,7 +49,9 @@ async function expectPlain(tab, element, what) {
 async function expectAllPlain(tab, selector, count, where) {
   const all = `document.querySelectorAll("${selector}")`
   assert.equal(await tab.run(`${all}.length`), count, selector)
-  for (let i = 0; i < count; i++) await expectPlain(tab, `${all}[${i}]`, `${where}: ${selector} ${i}`)
+  for (let i = 0; i < count; i++) {
+    await expectPlain(tab, `${all}[${i}]`, `${where}: ${selector} ${i}`)
+  }
 }
 
 // The stroke begins at 41, so the ticks of the scale's first four tenths are in the open.

@@ -109,7 +109,7 @@ pub fn give_way() {
   @season = season_on_offer()
   @has_begun = false
   @has_given_way = true
-  @after = none
+  @after = none  // The next season that is watched needn't follow from this one.
 }
 
 fn was_overtaken_while_dropped() -> Bool {
