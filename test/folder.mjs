@@ -1,5 +1,6 @@
 #!/usr/bin/env node
-// When a new season drops the old one from the address, the address stays in the site's folder.
+// The link to a season stays in the site's folder, and is shown in full if the browser won't copy it.
+// When a new season drops the old one from the address, that stays in the folder too.
 import assert from "node:assert/strict"
 import { folder, until, withBrowser } from "./chromium.mjs"
 
@@ -12,6 +13,13 @@ await withBrowser(async openStudio => {
     await tab.space("keyUp")
     return tab.text(".gallery")
   })
+
+  await tab.run(`navigator.clipboard.writeText = () => Promise.reject(new DOMException("Refused"))`)
+  await tab.run(`document.querySelector(".gallery .link").click()`)
+  await until("the challenge is answered", () => tab.text(".notice"))
+  const link = `${await tab.run("location.origin")}${folder}?season=1`
+  assert.equal(await tab.text(".notice"), `Send your friend this link: ${link}`)
+
   await until("a new season begins", async () => {
     await tab.run(`document.querySelector(".gallery .grand")?.click()`)
     return tab.text("#brush")

@@ -1,7 +1,9 @@
-import test_tabs { css, wait }
+import test_tabs { becomes_true, css, wait }
 import ./face { Face }
 import ./measuring { drawn_face, shows }
-import ./playing { begin, bribe, deliver, gains, go_on, leave_wedding, paint, reach_second_dock }
+import ./playing {
+  begin, bribe, brush, deliver, gains, go_on, leave_wedding, paint, reach_second_dock,
+}
 import ./season { Season }
 import ./ship { Passenger }
 
@@ -17,6 +19,28 @@ test "an unaltered portrait weds the sitter, for the retainer" {
   expect tab.texts(headline) == ["Queen Hildegund marries Prince Fenwick!"]
   expect tab.texts(doubts) == ["0", "2,519", "3,255"]
   expect tab.is_visible("You are paid 25 crowns.") and tab.texts(purse) == ["Purse: 25"]
+  expect tab.is_visible("The sea air is blamed for any differences.")
+}
+
+// This is the example in README.md.
+test "perfect eyes and a perfect nose wed the sitter, but a perfect mouth as well weds the cook" {
+  (perfected, figures, spouse, payment) = each(
+    ("eyes nose", "9,113 10,954 12,232", "Prince Fenwick", "You are paid 160 crowns."),
+    ("eyes nose mouth", "12,362 16,939 11,035", "the cook", "You lose your fee of 217 crowns."),
+  )
+  tab = begin()
+  for feature in Feature.all {
+    tab.key_down("space")
+    if perfected.contains(feature.name) {
+      expect becomes_true(5s, () => tab.texts(brush) == ["Perfection! Now let go"])
+    }
+
+    tab.key_up("space")
+  }
+
+  deliver(tab, [])
+  expect tab.texts(headline) == ["Queen Hildegund marries {spouse}!"]
+  expect tab.texts(doubts).join(" ") == figures and tab.is_visible(payment)
 }
 
 // The portrait is 49, 67, 32, 64, 83 and 79.
@@ -128,6 +152,22 @@ test "the wedding names whoever the Maestro paid, and takes that from what he ea
   expect tab.texts(css(".rival p")) == [
     "Your rival, the Maestro, would have sent this, and earned 857 crowns after paying the captain 80 to stay ashore.",
   ]
+}
+
+test "the Maestro takes it badly if he's beaten by a crown, but not if he's matched" {
+  set_time_limit(120s)
+  his = "Your rival, the Maestro, would have sent this, and earned 311 crowns."
+  better = begin(seed: 14)
+  deliver(better, [18, 58, 66, 24, 62, 59])
+  expect better.texts(doubts) == ["15,945", "15,991", "16,000"]
+  expect better.is_visible("You are paid 312 crowns.")
+  expect better.texts(css(".rival p")) == ["{his} He is not taking it well."]
+
+  equal = begin(seed: 14, browser: "other")
+  deliver(equal, [65, 16, 66, 18, 62, 59])
+  expect equal.texts(css(".touches tbody tr"))
+    == ["You 65 16 66 18 62 59", "Maestro 65 16 66 18 62 59"]
+  expect equal.is_visible("You are paid 311 crowns.") and equal.texts(css(".rival p")) == [his]
 }
 
 test "a portrait one touch from the cousin is paid in full, and one more touch loses it all" {

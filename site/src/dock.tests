@@ -109,6 +109,14 @@ test "the only passenger who makes flattery a risk won't be bought" {
   expect tab.texts(css(".doubts")) == ["22,299", "22,314", "22,532", "17,755"]
 }
 
+test "the dock names whoever won't be bought, even to a painter who can't afford a bribe" {
+  tab = reach_second_dock(first: each_feature(0), seed: 870_603)
+  expect tab.texts(css(".price, .refusal"))
+    == ["A bribe costs 80 crowns, and you have 25.", "The captain won't be bought."]
+  expect tab.texts(css(".passenger:has(.choice) :is(h3, .choice)"))
+    == ["The cousin", "Sails", "The cook", "Sails", "The captain", "Sails"]
+}
+
 // This brow leaves 3,136 doubts about the sitter, 2,996 about the cousin and 2,571 about the cook.
 test "whoever is paid has no card, pin or remark, and no place on the ship" {
   set_time_limit(120s)

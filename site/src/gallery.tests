@@ -100,6 +100,7 @@ test "a challenge links to this season, and a new season starts afresh" {
   play_season(tab, [0, 0, 0, 0, 0, 0])
   tab.click("Challenge a friend")
   expect (tab.copied() else "").ends_with("/?season=1")
+  expect tab.texts(css(".notice")) == ["The link is copied. It has these same five commissions."]
   tab.click("Paint a new season")
   expect tab.is_visible("Commission 1 of 5") and tab.texts(css(".purse")) == ["Purse: 0"]
   expect tab.is_focused("Hold to flatter the brow")
@@ -136,6 +137,23 @@ test "25 touches on every feature of season 1 earn 3,075 crowns" {
   deliver(tab, each_feature(25), pace: 30ms)
   expect tab.is_visible("You are paid 1,025 crowns.")
   expect tab.texts(css(".purse")) == ["Purse: 3,075"]
+  go_on(tab)
+  expect tab.texts(css("h2")) == ["Journeyman Flatterer"] and tab.texts(css("dd"))[0] == "3,075"
+}
+
+test "flattering everything to the limit weds five wrong people, and is rewarded with exile" {
+  set_time_limit(120s)
+  tab = begin()
+  for index in 0..5 {
+    if index > 0 { leave_wedding(tab) }
+    deliver(tab, each_feature(70), pace: 50ms - 5ms * index)
+  }
+
+  tab.click("Hang the gallery")
+  expect tab.texts(css(".outcome span"))
+    == ["cousin", "captain", "cousin", "cousin", "cousin"].map(role => "The {role} was wed")
+  expect tab.texts(css("dd")) == ["0", "5,478", "0"]
+  expect tab.texts(css("h2")) == ["Banished to Paint Fences"]
 }
 
 test "a bribe hangs under its portrait, and comes off both the purse and the best" {

@@ -109,6 +109,7 @@ test "the legend warns that a ▲ goes on helping a passenger past their pin, an
   deliver(tab, [0, 0, 0, 0, 57, 0])
   expect tab.texts(css(".doubts")) == ["3,249", "8,504", "2,058"]
   expect tab.is_visible("Queen Hildegund marries the cook!")
+  expect tab.is_visible("The cook accepts, but insists on doing the cake. The alliance is off.")
   expect tab.is_visible("You lose your fee of 82 crowns.")
 }
 

@@ -135,6 +135,18 @@ test "a stroke runs to the right even on a feature that the suitor wants smaller
   expect tab.count(css(".stroke[style*='left: 41%'][style*='width: 12%']")) == 1
 }
 
+test "the apprentice's first advice stays until the first feature is fixed" {
+  tab = begin(seed: 870_603)
+  whisper = css(".apprentice p")
+  advice = "See who else is sailing before you start, Master."
+  expect tab.texts(whisper) == [advice]
+  tab.key_down("space")
+  wait(time_for(5))
+  expect gains(tab) == ["+5"] and tab.texts(whisper) == [advice]
+  tab.key_up("space")
+  expect tab.texts(whisper) == ["Anyone would still know Lord Barnaby."]
+}
+
 // The cousin starts 2,519 doubts behind the sitter. Each touch of the ears takes 62 from that, and
 // each touch of the mouth adds 48.
 test "the apprentice judges each stroke, but only once it's too late" {

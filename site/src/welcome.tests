@@ -1,9 +1,37 @@
-import test_tabs { css, open_tab }
+import test_tabs { BrowserTab, css, open_blank_tab, open_tab, wait }
 import ./measuring { drawn_face }
 import ./playing { gains, go_on, paint }
 import ./season { Season, Seed }
 
 with test_tabs
+
+// Each caption that the sample portrait has in the next 20 seconds.
+fn watch_captions(tab: BrowserTab) -> List<Text> {
+  var seen = List<Text>()
+  for _ in 0..40 {
+    caption = tab.texts(css("figcaption"))[0]
+    if seen.last() != caption { seen.push(caption) }
+    wait(500ms)
+  }
+
+  seen
+}
+
+test "the sample's caption goes from the lady to the cook, and starts again" {
+  expect watch_captions(open_tab("/"))[..8] == [
+    "Lady Ottoline", "Lady Ottoline, on a good day", "Lady Ottoline, broadly",
+    "Lady Ottoline, allegedly", "A relative of some kind", "Possibly the cook",
+    "Definitely the cook", "Lady Ottoline",
+  ]
+}
+
+test "with reduced motion, the sample stays as it is" {
+  set_time_limit(120s)
+  tab = open_blank_tab()
+  tab.set_reduced_motion(true)
+  tab.visit("/")
+  expect watch_captions(tab) == ["Lady Ottoline"]
+}
 
 const warning = "That link is damaged, so this is a different season from your friend's."
 
