@@ -15,6 +15,7 @@ import ./progress
 import ./season { Season, commission_count }
 import ./sound
 import ./studio { Studio, hold_key }
+import ./watchman { Watchman }
 import ./welcome { Welcome }
 
 const config = site.Config { base: "./" }
@@ -37,7 +38,10 @@ claim never uses progress.keep except [progress.begin_turn, progress.play]
 
 view Page() {
   <main class="dark" on.keydown={hear_key_down(event)} on.keyup={hear_key_up(event)}>
-    if game.has_begun { <Masthead/> }
+    if game.has_begun {
+      <Masthead/>
+      <Watchman season={game.season}/>
+    }
     match game.season.stage {
       :dock => <Dock/>
       :studio if not game.has_begun => <Welcome/>

@@ -1,9 +1,9 @@
 // The last screen, on which the season's portraits hang beside whoever was married.
-import browser
 import ./commission { Commission }
 import ./figure { Bust }
 import ./game
 import ./honors { honor_for }
+import ./invitation
 import ./maestro
 import ./painting { Painting }
 import ./people { People }
@@ -87,7 +87,7 @@ view Challenge() {
   var notice = ""
 
   fn copy_link() {
-    link = "{window.location.origin}{window.location.pathname}?season={game.season.seed}"
+    link = invitation.link_to(game.season.seed)
     @notice = if await Clipboard.write(link) {
       "The link is copied. It has these same five commissions."
     } else {

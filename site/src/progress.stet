@@ -3,11 +3,10 @@
 // moves. Those are methods, which are proved never to go back.
 import json
 import page
-import router
 import storage
 import ./bookmark { Bookmark }
-import ./face { Feature }
 import ./history
+import ./invitation
 import ./season { Season, Seed, Stage }
 import ./shelf { Shelf }
 import ./ship { Role }
@@ -39,7 +38,8 @@ pub live unfinished: Season? = if @is_mid_season or @kept.value?.stage == :galle
 }
 
 // It's offered unless a link names another.
-pub live to_carry_on: Season? = if invited_seed() is none or invited_seed() == @unfinished?.seed {
+pub live to_carry_on: Season? = if invitation.seed() is none
+    or invitation.seed() == @unfinished?.seed {
   @unfinished
 } else {
   none
@@ -98,9 +98,7 @@ pub fn start_over() {
   if @is_mid_season { return }
   @season = Season(random_seed())
   begin_turn()
-
-  // This drops only the query, since the site may be in any folder.
-  if invited_seed() is not none { router.replace("?") }
+  invitation.drop()
 }
 
 // Goes back to the welcome screen, as a reload would.
@@ -109,7 +107,6 @@ pub fn give_way() {
   @season = season_on_offer()
   @has_begun = false
   @has_given_way = true
-  @after = none  // The next season that is watched needn't follow from this one.
 }
 
 fn was_overtaken_while_dropped() -> Bool {
@@ -125,47 +122,9 @@ task forget_turn {
   history.note_turn(none)
 }
 
-fn season_on_offer() -> Season { Season(invited_seed() else random_seed()) }
-
-// A link can name a season, as in "?season=12".
-fn invited_seed() -> Seed? { Seed.of(try (try router.query("season")).to_int()) }
-
-pub live is_link_damaged = router.query("season") is not none and invited_seed() is none
+fn season_on_offer() -> Season { Season(invitation.seed() else random_seed()) }
 
 // If the address names a season, it's the one that is being played.
-tested claim invited_seed() is none or invited_seed() == @season.seed
+tested claim invitation.seed() is none or invitation.seed() == @season.seed
 
 fn random_seed() -> Seed { 1 + Random.below(999_999) }
-
-// The season before and after its latest change since it was begun, whatever code made it.
-var before: Season? = none, after: Season? = none
-
-task watch_season {
-  run while @has_begun
-  restart on @season
-
-  @before = @after
-  @after = @season
-}
-
-// No proof covers this file, so tests check that the season only goes forward, until a new one is
-// begun from the gallery.
-tested claim if @before is some(before) and @after is some(after) {
-  goes_forward(before, after) or (before.stage == :gallery and after == Season(after.seed))
-}
-
-fn goes_forward(earlier: Season, later: Season) -> Bool {
-  if later.seed != earlier.seed { return false }
-  if (later.index, Int(later.stage)) < (earlier.index, Int(earlier.stage)) { return false }
-  for index, commission in earlier.commissions {
-    is_docked = index == earlier.index and earlier.stage == :dock
-    if later.commissions[index].ship != commission.ship and not is_docked { return false }
-    (was, now) = (commission.portrait, later.commissions[index].portrait)
-    for feature in Feature.all {
-      is_kept = now.is_painted(feature) and now.face.level(feature) == was.face.level(feature)
-      if was.is_painted(feature) and not is_kept { return false }
-    }
-  }
-
-  true
-}

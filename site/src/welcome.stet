@@ -1,6 +1,7 @@
 // The first screen, on which a sample portrait is improved beyond recognition.
 import ./face { Face, feature_count }
 import ./game
+import ./invitation
 import ./painting { Painting }
 import ./people { People }
 import ./portrait { Portrait }
@@ -43,7 +44,7 @@ pub view Welcome() {
       </ol>
       if progress.has_given_way {
         <p class="overtaken" role="alert">"You have played on in another page."</p>
-      } else if progress.is_link_damaged {
+      } else if invitation.is_damaged {
         <p class="damaged" role="alert">
           "That link is damaged, so this is a different season from your friend's."
         </p>
