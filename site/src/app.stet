@@ -9,12 +9,14 @@ import ./commission { Commission }
 import ./dock { Dock }
 import ./gallery { Gallery }
 import ./game
+import ./keeping
 import ./keys
 import ./maestro
 import ./progress
 import ./season { Season, commission_count }
 import ./sound
 import ./studio { Studio, hold_key }
+import ./turn
 import ./watchman { Watchman }
 import ./welcome { Welcome }
 
@@ -34,7 +36,11 @@ claim never uses Season.bribe except [game.leave_dock, Bookmark.replay]
 claim never uses Commission.bribe except [game.leave_dock, Bookmark.replay, maestro.paint]
 
 // A season is kept only as a turn begins, or by a move that first asks whether it's been overtaken.
-claim never uses progress.keep except [progress.begin_turn, progress.play]
+claim never uses keeping.put except [progress.begin_turn, progress.play]
+
+// A turn begins and ends only along with the season that's played in it.
+claim never uses turn.begin except [progress.take_up, progress.start_over]
+claim never uses turn.give_way except [progress.give_way]
 
 view Page() {
   <main class="dark" on.keydown={hear_key_down(event)} on.keyup={hear_key_up(event)}>

@@ -2,6 +2,7 @@
 import browser
 import storage
 import ./face { feature_count }
+import ./keeping
 import ./keys
 import ./people { People }
 import ./progress
@@ -94,7 +95,7 @@ task give_way {
 task catch_up_on_return {
   loop {
     await Window.wait_for(["pageshow", "visibilitychange", "focus"])
-    progress.look_again()
+    keeping.look_again()
     @best_purse.read_again()
   }
 }

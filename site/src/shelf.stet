@@ -22,3 +22,10 @@ pub fn Shelf.overtakes(self, left: Shelf) -> Bool {
   was_cleared = left.turn is not none and self == Shelf {}
   self != left and not was_cleared
 }
+
+// The same, for a page that remembers only its turn, and so can't compare bookmarks.
+pub fn Shelf.overtakes_turn(self, turn: Str) -> Bool {
+  claim result == (@turn is not none and @turn != turn)
+
+  Shelf { turn: @turn }.overtakes(Shelf { turn })
+}

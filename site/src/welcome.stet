@@ -23,7 +23,7 @@ const captions: List<Text> = [
 ]
 
 pub view Welcome() {
-  <div class="welcome" class.returning={progress.to_carry_on is not none or progress.has_given_way}>
+  <div class="welcome" class.returning={progress.offer == :carry_on or progress.has_given_way}>
     <Demonstration/>
     <div class="pitch">
       <h1>"A Flattering Likeness"</h1>
@@ -59,10 +59,10 @@ pub view Welcome() {
 
 view Offer() {
   <div class="offer">
-    if progress.to_carry_on is some(season) {
+    if progress.offer == :carry_on and progress.unfinished is some(season) {
       purse = season.purse().with_commas()
       <p id="kept">"Commission {season.index + 1} of {commission_count}, with {purse} crowns."</p>
-    } else if progress.unfinished is not none {
+    } else if progress.offer == :replace {
       <p id="kept">"This replaces your unfinished season."</p>
     }
     <button
@@ -71,9 +71,9 @@ view Offer() {
       autofocus
       on.click={game.begin()}
     >
-      if progress.to_carry_on is none { "Take up the brush" } else { "Carry on" }
+      if progress.offer == :carry_on { "Carry on" } else { "Take up the brush" }
     </button>
-    if progress.to_carry_on is not none {
+    if progress.offer == :carry_on {
       <button class="link" on.click={game.start_new_season()}>"Paint a new season"</button>
     }
   </div>
