@@ -5,6 +5,7 @@ import icons { Icon }
 import site
 import ./arrival { Arrival }
 import ./bookmark { Bookmark }
+import ./brush
 import ./commission { Commission }
 import ./dock { Dock }
 import ./gallery { Gallery }
@@ -15,7 +16,7 @@ import ./maestro
 import ./progress
 import ./season { Season, commission_count }
 import ./sound
-import ./studio { Studio, hold_key }
+import ./studio { Studio }
 import ./turn
 import ./watchman { Watchman }
 import ./welcome { Welcome }
@@ -24,12 +25,12 @@ const config = site.Config { base: "./" }
 
 // No handler, even one that's added later, paints or moves on except as part of a stroke, or to
 // replay a bookmark on a season that is dealt afresh.
-claim never uses Season.touch except [game.flatter, Bookmark.replay]
-claim never uses Season.move_on except [game.end_stroke, Bookmark.replay]
+claim never uses Season.touch except [brush.flatter, Bookmark.replay]
+claim never uses Season.move_on except [brush.end_stroke, Bookmark.replay]
 
 // Nor does any go around those. The Maestro paints only a copy.
-claim never uses Commission.touch except [game.flatter, Bookmark.replay, maestro.paint]
-claim never uses Commission.move_on except [game.end_stroke, Bookmark.replay, maestro.paint]
+claim never uses Commission.touch except [brush.flatter, Bookmark.replay, maestro.paint]
+claim never uses Commission.move_on except [brush.end_stroke, Bookmark.replay, maestro.paint]
 
 // Only the dock's button pays anyone, apart from a replay. The Maestro pays only in a copy.
 claim never uses Season.bribe except [game.leave_dock, Bookmark.replay]
@@ -62,12 +63,12 @@ fn hear_key_down(event: KeyEvent) {
   keys.hear_down(event)
 
   // Space holds the brush even if a click on the wall has taken the focus from its button.
-  if event.key == " " and event.target_is_self and game.is_in_studio { hold_key(event) }
+  if event.key == " " and event.target_is_self and game.is_in_studio { brush.press_key(event) }
 }
 
 fn hear_key_up(event: KeyEvent) {
   keys.hear_up(event)
-  game.release(:key(event.code))
+  brush.release(:key(event.code))
 }
 
 view Masthead() {

@@ -1,5 +1,5 @@
 import test_tabs { css, open_tab, wait }
-import ./playing { begin, brush, deliver, gains, go_on, leave_wedding, paint }
+import ./playing { begin, brush_button, deliver, gains, go_on, leave_wedding, paint }
 
 with test_tabs
 
@@ -55,7 +55,7 @@ test "on a phone, a full ship and the button are all on the screen at once" {
     leave_wedding(tab)
   }
 
-  boxes = tab.bounding_boxes(css(".passenger")) + [tab.bounding_box(brush)]
+  boxes = tab.bounding_boxes(css(".passenger")) + [tab.bounding_box(brush_button)]
   expect boxes.size == 7
   for box in boxes {
     expect box.x >= 0.0 and box.x + box.width <= 360.0

@@ -2,7 +2,7 @@ import test_tabs { becomes_true, css, wait }
 import ./face { Face }
 import ./measuring { drawn_face, shows }
 import ./playing {
-  begin, bribe, brush, deliver, gains, go_on, leave_wedding, paint, reach_second_dock,
+  begin, bribe, brush_button, deliver, gains, go_on, leave_wedding, paint, reach_second_dock,
 }
 import ./season { Season }
 import ./ship { Passenger }
@@ -32,7 +32,7 @@ test "perfect eyes and a perfect nose wed the sitter, but a perfect mouth as wel
   for feature in Feature.all {
     tab.key_down("space")
     if perfected.contains(feature.name) {
-      expect becomes_true(5s, () => tab.texts(brush) == ["Perfection! Now let go"])
+      expect becomes_true(5s, () => tab.texts(brush_button) == ["Perfection! Now let go"])
     }
 
     tab.key_up("space")

@@ -1,6 +1,6 @@
 import random
 import test_tabs { BrowserTab, open_blank_tab, wait }
-import ./playing as play { brush, gains, time_for }
+import ./playing as play { brush_button, gains, time_for }
 
 with test_tabs
 
@@ -70,19 +70,19 @@ fn Model.pass(edit self, ms: Int) {
 fn move(tab: BrowserTab, hand: Hand, is_down: Bool, has_real_mouse: Bool) {
   match hand {
     :mouse if has_real_mouse => if is_down { tab.pointer_down() } else { tab.pointer_up() }
-    :mouse if is_down => tab.fire_event(brush, "pointerdown")
+    :mouse if is_down => tab.fire_event(brush_button, "pointerdown")
     :mouse => {
-      tab.fire_event(brush, "pointerup")
-      if tab.is_visible(brush) { tab.fire_event(brush, "click") }
+      tab.fire_event(brush_button, "pointerup")
+      if tab.is_visible(brush_button) { tab.fire_event(brush_button, "click") }
     }
-    :software => tab.fire_event(brush, "click")
+    :software => tab.fire_event(brush_button, "click")
     else => if is_down { tab.key_down(hand.name) } else { tab.key_up(hand.name) }
   }
 }
 
 fn compare_with_model(steps: [Step], has_real_mouse: Bool) {
   tab = play.enter_studio()
-  tab.hover(brush)
+  tab.hover(brush_button)
   var model = Model {}
   for step in steps {
     match step {
@@ -155,9 +155,9 @@ test "a second finger neither starts a stroke nor ends one" {
   tab.add_touch_screen()
   tab.visit("/?season=1")
   play.go_on(tab)
-  tab.finger_down(brush, 10.0, 10.0)
+  tab.finger_down(brush_button, 10.0, 10.0)
   wait(time_for(3))
-  tab.finger_down(brush, 60.0, 10.0, finger: 2)
+  tab.finger_down(brush_button, 60.0, 10.0, finger: 2)
   tab.finger_up(finger: 2)
   wait(100ms)
   expect gains(tab) == ["+5"]

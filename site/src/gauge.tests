@@ -1,5 +1,5 @@
 import test_tabs { BrowserTab, css }
-import ./playing { begin, brush, deliver, go_on, leave_wedding, paint }
+import ./playing { begin, brush_button, deliver, go_on, leave_wedding, paint }
 
 with test_tabs
 
@@ -20,11 +20,11 @@ test "every pin can be read, and the button stays in sight and in place for a wh
   (width, height) = each((1280, 800), (720, 900), (360, 720))
   tab.resize(width, height)
   for _ in 0..5 {
-    button = tab.bounding_box(brush)
+    button = tab.bounding_box(brush_button)
     expect button.y + button.height <= F64(height)
     for _ in Feature.all {
       expect_legible_pins(tab)
-      expect tab.bounding_box(brush) == button
+      expect tab.bounding_box(brush_button) == button
       paint(tab, [0])
     }
 

@@ -1,5 +1,5 @@
 import test_tabs { BrowserTab, css, open_tab, wait }
-import ./playing { begin, brush, each_feature, deliver, leave_wedding, paint }
+import ./playing { begin, brush_button, each_feature, deliver, leave_wedding, paint }
 
 with test_tabs
 
@@ -41,7 +41,7 @@ test "on every screen, a key that was already down does nothing" {
 
   // These are the finished portrait, the voyage, and the wedding that comes by itself.
   paint(tab, [0, 0, 0, 0, 0])
-  expect_ignored(tab, key, repeats, () => for _ in 0..2 { tab.fire_event(brush, "click") })
+  expect_ignored(tab, key, repeats, () => for _ in 0..2 { tab.fire_event(brush_button, "click") })
   expect_ignored(tab, key, repeats, () => click(tab))
   expect_ignored(tab, key, repeats, () => wait(7s))
 

@@ -6,8 +6,11 @@ var fresh = Set<Text>()
 
 pub fn begin_screen() { @fresh.clear() }
 
+// Only a key's first going down is a press. One that was already down sends nothing but repeats.
+pub fn is_press(event: KeyEvent) -> Bool { not event.repeat }
+
 pub fn hear_down(event: KeyEvent) {
-  if not event.repeat {
+  if is_press(event) {
     _ = @fresh.add(event.code)
   } else if event.key == "Enter" or not @fresh.has(event.code) {
     // Each repeat of Enter would be another press, even on the same screen.

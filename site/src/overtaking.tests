@@ -1,7 +1,7 @@
 import test_tabs { BrowserTab, css, open_blank_tab, open_tab, wait }
 import ./playing {
-  begin, bribe, brush, carry_on, deliver, each_feature, expect_at_easel, go_on, leave_wedding,
-  paint, paint_two_features, reach_second_dock,
+  begin, bribe, brush_button, carry_on, deliver, each_feature, expect_at_easel, go_on,
+  leave_wedding, paint, paint_two_features, reach_second_dock,
 }
 
 with test_tabs
@@ -117,7 +117,8 @@ test "a page that's overtaken drops its stroke, and its choice at the dock" {
   wait(2s)
   first.key_up("space")
   carry_on(first, 2, 175)
-  expect first.is_visible("Fee: 27 crowns") and first.texts(brush) == ["Hold to flatter the eyes"]
+  expect first.is_visible("Fee: 27 crowns")
+    and first.texts(brush_button) == ["Hold to flatter the eyes"]
 }
 
 const keys = ["turn", "season", "best purse"]

@@ -1,5 +1,7 @@
 import test_tabs { BrowserTab, css, open_blank_tab }
-import ./playing { begin, bribe, brush, deliver, each_feature, go_on, paint, reach_second_dock }
+import ./playing {
+  begin, bribe, brush_button, deliver, each_feature, go_on, paint, reach_second_dock,
+}
 
 with test_tabs
 
@@ -8,7 +10,7 @@ test "on a small phone, the portrait, the ruler and the button are on the screen
   tab = begin()
   for (width, height) in [(375, 553), (844, 390), (667, 375)] {
     tab.resize(width, height)
-    for target in [css(".canvas"), css(".gauge"), brush] {
+    for target in [css(".canvas"), css(".gauge"), brush_button] {
       box = tab.bounding_box(target)
       expect box.y >= 0.0 and box.y + box.height <= F64(height)
     }

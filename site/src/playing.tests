@@ -9,7 +9,7 @@
 // links.tests has the other four.
 import test_tabs { BrowserTab, css, open_blank_tab, wait }
 
-pub const brush = css("#brush")
+pub const brush_button = css("#brush")
 
 // Stops at the moment that the studio appears. The sound is off, since it would move every test to
 // Chromium, which is slower.

@@ -1,5 +1,5 @@
 import test_tabs { BrowserTab, css, open_tab, wait }
-import ./playing { begin, brush, deliver, enter_studio, gains, go_on }
+import ./playing { begin, brush_button, deliver, enter_studio, gains, go_on }
 
 with test_tabs
 
@@ -9,10 +9,10 @@ fn press(tab: BrowserTab, holder: Holder) {
   match holder {
     :key => tab.key_down("space")
     :mouse => {
-      tab.hover(brush)
+      tab.hover(brush_button)
       tab.pointer_down()
     }
-    :finger => tab.finger_down(brush, 20.0, 20.0)
+    :finger => tab.finger_down(brush_button, 20.0, 20.0)
   }
 }
 
@@ -26,7 +26,7 @@ fn let_go(tab: BrowserTab, holder: Holder) {
 
 fn expect_at_rest(tab: BrowserTab, fee: Int, next: Str) {
   expect tab.texts(css(".plaque")) == ["Fee: {fee} crowns"]
-  expect tab.texts(brush) == ["Hold to flatter the {next}"]
+  expect tab.texts(brush_button) == ["Hold to flatter the {next}"]
 }
 
 test "a hold that begins in the first 400 ms paints from 600 ms" {
@@ -94,9 +94,9 @@ test "an early hold counts in a later commission too" {
 }
 
 fn click_twice(tab: BrowserTab, apart: Duration) {
-  tab.fire_event(brush, "click")
+  tab.fire_event(brush_button, "click")
   wait(apart)
-  tab.fire_event(brush, "click")
+  tab.fire_event(brush_button, "click")
 }
 
 test "a bare click takes up the brush and the next lets it go, but a mouse's own click doesn't" {
@@ -116,7 +116,7 @@ test "a bare click takes up the brush and the next lets it go, but a mouse's own
 
 test "Ctrl+Space starts no stroke, but Space still ends its own while Ctrl is down" {
   tab = begin()
-  expect tab.is_focused(brush)
+  expect tab.is_focused(brush_button)
   tab.key_down("ctrl")
   tab.key_down("space")
   wait(1s)

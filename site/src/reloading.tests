@@ -1,6 +1,6 @@
 import test_tabs { BrowserTab, css, open_blank_tab, open_tab, wait }
 import ./playing {
-  begin, bribe, brush, carry_on, deliver, each_feature, expect_at_easel, gains, go_on,
+  begin, bribe, brush_button, carry_on, deliver, each_feature, expect_at_easel, gains, go_on,
   leave_wedding, paint, paint_two_features, play_honestly, reach_second_dock,
 }
 
@@ -45,7 +45,7 @@ test "a reload in the middle of a stroke counts as letting go" {
   tab.reload()
   tab.key_up("space")
   carry_on(tab, 1, 0)
-  expect gains(tab) == ["+10", "+0"] and tab.texts(brush) == ["Hold to flatter the eyes"]
+  expect gains(tab) == ["+10", "+0"] and tab.texts(brush_button) == ["Hold to flatter the eyes"]
 }
 
 test "a voyage starts again, and its fee is paid once" {

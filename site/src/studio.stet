@@ -1,6 +1,7 @@
 // The screen on which a portrait is painted.
 import browser
 import ./apprentice { Apprentice }
+import ./brush
 import ./face { Feature }
 import ./figure { place_of }
 import ./game
@@ -61,7 +62,7 @@ view Canvas() {
         (x, y) = place_of(feature, @portrait.face)
         <g
           class="brush"
-          class.busy={game.grip is not none and @portrait.can_flatter()}
+          class.busy={brush.grip is not none and @portrait.can_flatter()}
           style.translate="{x}px {y}px"
         >
           <Paintbrush/>
@@ -93,26 +94,24 @@ view BrushButton(feature: Feature) {
   <button
     id="brush"
     class="grand"
-    class.held={game.grip is not none}
+    class.held={brush.grip is not none}
     autofocus
-    on.pointerdown={if event.button == 0 { game.press(:pointer(event.id)) }}
+    on.pointerdown={if event.button == 0 { brush.press(:pointer(event.id)) }}
     // With a handler for moves, the button hears the release even if the pointer has slid off it.
-    on.pointermove={if has_let_go(event) { game.release(:pointer(event.id)) }}
+    on.pointermove={if has_let_go(event) { brush.release(:pointer(event.id)) }}
     on.pointerup={
-      game.release(:pointer(event.id))
+      brush.release(:pointer(event.id))
       if event.button == 0 { expect_added_click() }
     }
-    on.pointercancel={game.release(:pointer(event.id))}
+    on.pointercancel={brush.release(:pointer(event.id))}
     on.contextmenu.prevent={}
-    on.keydown={if event.key is " " | "Enter" { hold_key(event) }}
+    on.keydown={if event.key is " " | "Enter" { brush.press_key(event) }}
     // A browser may add a click as Space comes up.
     on.keyup={if event.code == "Space" { event.prevent_default() }}
     on.mouseup={if event.button == 0 { expect_added_click() }}
-    on.click={
-      if expect_added_click.running { expect_added_click.stop() } else { game.toggle_brush() }
-    }
+    on.click={if expect_added_click.running { expect_added_click.stop() } else { brush.toggle() }}
   >
-    if game.grip is none {
+    if brush.grip is none {
       "Hold to flatter the {feature.name}"
     } else if game.commission.portrait.can_flatter() {
       "Let go to keep the {feature.name}"
@@ -131,11 +130,4 @@ fn has_let_go(move: PointerEvent) -> Bool {
   if move.touch { return false }
   mouse = browser.event_of(move.handle)?.as<MouseEvent>() else panic("a move is a mouse event")
   (mouse.buttons & 1) == 0
-}
-
-// A key that was already down on the last screen only repeats, and mustn't start a stroke. Nor must
-// a shortcut.
-pub fn hold_key(event: KeyEvent) {
-  event.prevent_default()
-  if not (event.repeat or event.ctrl or event.alt or event.meta) { game.press(:key(event.code)) }
 }

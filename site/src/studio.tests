@@ -1,5 +1,5 @@
 import test_tabs { css, open_blank_tab, wait }
-import ./playing { begin, brush, gains, go_on, paint, time_for }
+import ./playing { begin, brush_button, gains, go_on, paint, time_for }
 
 with test_tabs
 
@@ -24,11 +24,11 @@ test "holding the button raises the fee, and letting go moves on for good" {
   tab.hover("Hold to flatter the brow")
   tab.pointer_down()
   wait(time_for(12))
-  expect tab.texts(brush) == ["Let go to keep the brow"]
+  expect tab.texts(brush_button) == ["Let go to keep the brow"]
   expect tab.is_visible("Fee: 37 crowns")
   tab.pointer_up()
   wait(5s)
-  expect tab.texts(brush) == ["Hold to flatter the eyes"]
+  expect tab.texts(brush_button) == ["Hold to flatter the eyes"]
   paint(tab, [7])
   expect gains(tab) == ["+12", "+7", "+0"] and tab.is_visible("Fee: 44 crowns")
 }
@@ -43,7 +43,7 @@ test "the canvas shows the portrait, while the sitter stays the same" {
 
 test "a quick tap leaves a feature as it is" {
   tab = begin()
-  tab.click(brush)
+  tab.click(brush_button)
   wait(1s)
   expect gains(tab) == ["+0", "+0"] and tab.is_visible("Fee: 25 crowns")
 }
@@ -53,14 +53,14 @@ test "the brush stops at the ideal, and waits to be let go" {
   tab.key_down("enter")
   wait(1m)
   tab.key_repeat("enter")
-  expect gains(tab) == ["+59"] and tab.texts(brush) == ["Perfection! Now let go"]
+  expect gains(tab) == ["+59"] and tab.texts(brush_button) == ["Perfection! Now let go"]
   tab.key_up("enter")
   expect gains(tab) == ["+59", "+0"]
 }
 
 test "a stroke ends even if the pointer has slid off the button" {
   tab = begin()
-  tab.hover(brush)
+  tab.hover(brush_button)
   tab.pointer_down()
   wait(time_for(3))
   tab.hover(css(".letter"))
@@ -73,7 +73,7 @@ test "a key and the pointer at once make one stroke" {
   tab = begin()
   tab.key_down("space")
   wait(time_for(2))
-  tab.click(brush)
+  tab.click(brush_button)
   tab.press("a")
   wait(150ms)
   tab.key_up("space")
@@ -98,7 +98,7 @@ test "an interrupted touch ends the stroke" {
   tab.add_touch_screen()
   tab.visit("/?season=1")
   go_on(tab)
-  tab.finger_down(brush, 10.0, 10.0)
+  tab.finger_down(brush_button, 10.0, 10.0)
   wait(time_for(6))
   tab.cancel_touch()
   wait(1s)
@@ -107,7 +107,7 @@ test "an interrupted touch ends the stroke" {
 
 test "Space still paints after a click on the wall, and a right click doesn't" {
   tab = begin()
-  tab.right_click(brush)
+  tab.right_click(brush_button)
   tab.click(css(".letter"))
   paint(tab, [9])
   expect gains(tab) == ["+9", "+0"]
@@ -170,7 +170,7 @@ test "a tap on the last feature doesn't also press the button that takes its pla
   tab.add_touch_screen()
   tab.visit("/?season=1")
   go_on(tab)
-  for _ in 0..6 { tab.tap(brush) }
+  for _ in 0..6 { tab.tap(brush_button) }
   tab.tap("Send it to Brume")
   wait(1s)
   expect gains(tab) == ["+0", "+0", "+0", "+0", "+0", "+0"]
