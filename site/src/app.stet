@@ -33,8 +33,8 @@ claim never uses Commission.touch except [brush.flatter, Bookmark.replay, maestr
 claim never uses Commission.move_on except [brush.end_stroke, Bookmark.replay, maestro.paint]
 
 // Only the dock's button pays anyone, apart from a replay. The Maestro pays only in a copy.
-claim never uses Season.bribe except [game.leave_dock, Bookmark.replay]
-claim never uses Commission.bribe except [game.leave_dock, Bookmark.replay, maestro.paint]
+claim never uses Season.bribe except [dock.leave, Bookmark.replay]
+claim never uses Commission.bribe except [dock.leave, Bookmark.replay, maestro.paint]
 
 // A season is kept only as a turn begins, or by a move that first asks whether it's been overtaken.
 claim never uses keeping.put except [progress.begin_turn, progress.play]

@@ -8,17 +8,19 @@ import ./painting { Painting }
 import ./people { People }
 import ./portrait { Portrait }
 import ./tally { Tally }
+import ./voyage { voyage }
 import ./words
 
 pub view Arrival() {
   live is_wedding = game.season.stage == :wedding
+  live crossing = voyage()
 
   <div class="arrival">
     <Harbor commission={game.commission} people={game.people} is_wedding={@is_wedding}/>
     <Tally
       commission={game.commission}
       people={game.people}
-      shown_count={game.shown_count}
+      shown_count={@crossing.shown_count}
       is_decided={@is_wedding}
     />
     <section class="verdict">
@@ -26,7 +28,7 @@ pub view Arrival() {
         if @is_wedding {
           <Verdict commission={game.commission} people={game.people}/>
         } else {
-          <Suspense/>
+          <Suspense shown_count={@crossing.shown_count}/>
         }
       </div>
       if @is_wedding {
@@ -35,15 +37,15 @@ pub view Arrival() {
           if game.season.is_last() { "Hang the gallery" } else { "Take the next commission" }
         </button>
       } else {
-        <button class="link" autofocus on.click={game.go_on(:voyage)}>"Skip to the wedding"</button>
+        <button class="link" autofocus on.click={@crossing.skip()}>"Skip to the wedding"</button>
       }
     </section>
   </div>
 }
 
-view Suspense() {
+view Suspense(shown_count: Int) {
   <h2>
-    if Feature.all.get(game.shown_count - 1) is some(feature) {
+    if Feature.all.get(shown_count - 1) is some(feature) {
       "{game.people.suitor_name()} peers at the {feature.name}…"
     } else {
       "Six weeks at sea…"

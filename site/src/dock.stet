@@ -4,10 +4,23 @@ import ./game
 import ./letter { Letter }
 import ./passengers { Card }
 import ./people { People }
+import ./progress
 import ./scenery { Mooring }
+import ./screen
 import ./ship { Role }
 
 pub view Dock() {
+  // Whoever is to be paid to stay ashore. It costs nothing until the dock is left.
+  var choice: Role? = none
+
+  // So the button never offers a bribe that would be refused.
+  tested claim if @choice is some(role) { game.season.can_bribe(role) }
+
+  fn choose(role: Role) {
+    if screen.is_settling or not game.season.can_bribe(role) { return }
+    @choice = if @choice == role { none } else { some(role) }
+  }
+
   <div class="dock">
     <section class="quay" aria-labelledby="at-the-dock">
       <div class="pier">
@@ -21,15 +34,21 @@ pub view Dock() {
               place={place}
               passenger={passenger}
             >
-              if passenger.role != :sitter { <Choice role={passenger.role}/> }
+              if passenger.role != :sitter {
+                <Choice
+                  role={passenger.role}
+                  is_chosen={@choice == passenger.role}
+                  on.choose={choose(passenger.role)}
+                />
+              }
             </Card>
           }
         </ul>
       </div>
       <div class="offer">
         <Terms commission={game.commission} people={game.people}/>
-        <button class="grand" autofocus on.click={game.leave_dock()}>
-          if game.choice is some(role) {
+        <button class="grand" autofocus on.click={leave(@choice)}>
+          if @choice is some(role) {
             "Pay {game.people.name(role)} {game.commission.price()} crowns"
           } else {
             "Let them all sail"
@@ -41,22 +60,26 @@ pub view Dock() {
   </div>
 }
 
+fn leave(choice: Role?) {
+  if screen.is_settling { return }
+  if choice is some(role) {
+    progress.bribe(role)
+    screen.settle()
+  } else {
+    game.leave(:dock)
+  }
+}
+
 // Its styles stretch this over the whole of the passenger's card.
-view Choice(role: Role) {
+view Choice(role: Role, is_chosen: Bool, on.choose) {
   <button
     class="plain choice"
     aria-label="Choose {game.people.name(role)}"
-    aria-pressed={game.choice == role}
+    aria-pressed={is_chosen}
     disabled={not game.season.can_bribe(role)}
-    on.click={game.choose(role)}
+    on.click={on.choose()}
   >
-    if game.choice == role {
-      "Ashore"
-    } else if game.season.can_bribe(role) {
-      "Choose"
-    } else {
-      "Sails"
-    }
+    if is_chosen { "Ashore" } else if game.season.can_bribe(role) { "Choose" } else { "Sails" }
   </button>
 }
 

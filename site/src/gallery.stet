@@ -1,4 +1,5 @@
 // The last screen, on which the season's portraits hang beside whoever was married.
+import ./best_purse
 import ./commission { Commission }
 import ./figure { Bust }
 import ./game
@@ -28,7 +29,7 @@ pub view Gallery() {
     <dl>
       <div><dt>"Your purse"</dt><dd>{@purse.with_commas()}</dd></div>
       <div><dt>"The Maestro’s"</dt><dd>{@maestro_purse.with_commas()}</dd></div>
-      <div><dt>"Your best"</dt><dd>{max(@purse, game.best_purse.value).with_commas()}</dd></div>
+      <div><dt>"Your best"</dt><dd>{max(@purse, best_purse.crowns).with_commas()}</dd></div>
     </dl>
     <footer>
       if progress.unfinished is not none {

@@ -17,6 +17,17 @@ pub fn look_again() {
   @turn_slot.read_again()
 }
 
+pub fn wait_for_return() {
+  await Window.wait_for(["pageshow", "visibilitychange", "focus"])
+}
+
+task catch_up_on_return {
+  loop {
+    await wait_for_return()
+    look_again()
+  }
+}
+
 // Nothing is said of what doesn't fit. Having no bookmark removes the last, which needs no room.
 pub fn put(turn: Str, bookmark: Bookmark?) {
   if @turn_slot.value != turn { _ = Storage.set(:local, "turn", json.encode(turn)) }

@@ -1,4 +1,5 @@
 // The first screen, on which a sample portrait is improved beyond recognition.
+import ./best_purse
 import ./face { Face, feature_count }
 import ./game
 import ./invitation
@@ -50,8 +51,8 @@ pub view Welcome() {
         </p>
       }
       <Offer/>
-      if game.best_purse.value > 0 {
-        <p class="best">"Your best purse is {game.best_purse.value.with_commas()} crowns."</p>
+      if best_purse.crowns > 0 {
+        <p class="best">"Your best purse is {best_purse.crowns.with_commas()} crowns."</p>
       }
     </div>
   </div>
