@@ -13,7 +13,6 @@ import ./game
 import ./keeping
 import ./keys
 import ./maestro
-import ./progress
 import ./season { Season, commission_count }
 import ./sound
 import ./studio { Studio }
@@ -37,11 +36,11 @@ claim never uses Season.bribe except [dock.leave, Bookmark.replay]
 claim never uses Commission.bribe except [dock.leave, Bookmark.replay, maestro.paint]
 
 // A season is kept only as a turn begins, or by a move that first asks whether it's been overtaken.
-claim never uses keeping.put except [progress.begin_turn, progress.play]
+claim never uses keeping.put except [game.begin_turn, game.play]
 
 // A turn begins and ends only along with the season that's played in it.
-claim never uses turn.begin except [progress.take_up, progress.start_over]
-claim never uses turn.give_way except [progress.give_way]
+claim never uses turn.begin except [game.take_up, game.start_over]
+claim never uses turn.give_way except [game.give_way]
 
 view Page() {
   <main class="dark" on.keydown={hear_key_down(event)} on.keyup={hear_key_up(event)}>

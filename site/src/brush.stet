@@ -2,7 +2,6 @@
 import browser
 import ./game
 import ./keys
-import ./progress
 import ./screen
 import ./sound
 
@@ -77,7 +76,7 @@ action flatter(delay: Duration) {
   await sleep(delay)
   var touches = 0
   while game.commission.portrait.can_flatter() {
-    progress.touch()
+    game.touch()
     touches += 1
     sound.brush(touches)
     await sleep(@pace)
@@ -95,7 +94,7 @@ fn end_stroke() {
   was_painting = @grip is not none
   put_down()
   if not was_painting { return }
-  progress.move_on()
+  game.move_on()
   sound.lift()
   if game.commission.portrait.is_finished() { screen.settle() }
 }
@@ -110,7 +109,7 @@ task end_stroke_on_leaving {
 
 // A page that gives way makes no more moves, so its stroke is dropped and not ended.
 task drop_on_giving_way {
-  run while progress.has_given_way
+  run while game.has_given_way
 
   put_down()
 }

@@ -4,7 +4,6 @@ import ./game
 import ./letter { Letter }
 import ./passengers { Card }
 import ./people { People }
-import ./progress
 import ./scenery { Mooring }
 import ./screen
 import ./ship { Role }
@@ -62,12 +61,7 @@ pub view Dock() {
 
 fn leave(choice: Role?) {
   if screen.is_settling { return }
-  if choice is some(role) {
-    progress.bribe(role)
-    screen.settle()
-  } else {
-    game.leave(:dock)
-  }
+  if choice is some(role) { game.bribe(role) } else { game.leave(:dock) }
 }
 
 // Its styles stretch this over the whole of the passenger's card.

@@ -8,7 +8,6 @@ import ./invitation
 import ./maestro
 import ./painting { Painting }
 import ./people { People }
-import ./progress
 
 pub view Gallery() {
   live purse = game.season.purse()
@@ -32,13 +31,13 @@ pub view Gallery() {
       <div><dt>"Your best"</dt><dd>{max(@purse, best_purse.crowns).with_commas()}</dd></div>
     </dl>
     <footer>
-      if progress.unfinished is not none {
+      if game.unfinished is not none {
         <p id="kept">"This replaces your unfinished season."</p>
       }
       <button
         class="grand"
-        aria-describedby={if progress.unfinished is none { none } else { "kept" }}
-        on.click={game.start_new_season()}
+        aria-describedby={if game.unfinished is none { none } else { "kept" }}
+        on.click={game.start_over()}
       >
         "Paint a new season"
       </button>

@@ -6,7 +6,6 @@ import ./invitation
 import ./painting { Painting }
 import ./people { People }
 import ./portrait { Portrait }
-import ./progress
 import ./season { commission_count }
 
 const models = People.of(0, 0)
@@ -24,7 +23,7 @@ const captions: List<Text> = [
 ]
 
 pub view Welcome() {
-  <div class="welcome" class.returning={progress.offer == :carry_on or progress.has_given_way}>
+  <div class="welcome" class.returning={game.offer == :carry_on or game.has_given_way}>
     <Demonstration/>
     <div class="pitch">
       <h1>"A Flattering Likeness"</h1>
@@ -43,7 +42,7 @@ pub view Welcome() {
           " The suitor ignores hats and hair, and weds whichever passenger’s features are closest to the picture."
         </li>
       </ol>
-      if progress.has_given_way {
+      if game.has_given_way {
         <p class="overtaken" role="alert">"You have played on in another page."</p>
       } else if invitation.is_damaged {
         <p class="damaged" role="alert">
@@ -60,22 +59,22 @@ pub view Welcome() {
 
 view Offer() {
   <div class="offer">
-    if progress.offer == :carry_on and progress.unfinished is some(season) {
+    if game.offer == :carry_on and game.unfinished is some(season) {
       purse = season.purse().with_commas()
       <p id="kept">"Commission {season.index + 1} of {commission_count}, with {purse} crowns."</p>
-    } else if progress.offer == :replace {
+    } else if game.offer == :replace {
       <p id="kept">"This replaces your unfinished season."</p>
     }
     <button
       class="grand"
-      aria-describedby={if progress.unfinished is none { none } else { "kept" }}
+      aria-describedby={if game.unfinished is none { none } else { "kept" }}
       autofocus
-      on.click={game.begin()}
+      on.click={game.take_up()}
     >
-      if progress.offer == :carry_on { "Carry on" } else { "Take up the brush" }
+      if game.offer == :carry_on { "Carry on" } else { "Take up the brush" }
     </button>
-    if progress.offer == :carry_on {
-      <button class="link" on.click={game.start_new_season()}>"Paint a new season"</button>
+    if game.offer == :carry_on {
+      <button class="link" on.click={game.start_over()}>"Paint a new season"</button>
     }
   </div>
 }
