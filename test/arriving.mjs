@@ -2,8 +2,9 @@
 // A voyage and a wedding fit the same screens as a studio does, from their first moment and with no
 // scrolling, whatever they have to say and wherever the last screen was scrolled to.
 import assert from "node:assert/strict"
-import { until, withBrowser } from "./chromium.mjs"
+import { withBrowser } from "./chromium.mjs"
 import { phones, screens } from "./looking.mjs"
+import { goOnTo, openStudio, reloadAt } from "./playing.mjs"
 
 // Runs in the page, and lists what is wrong there.
 function faults() {
@@ -57,15 +58,7 @@ const edges = [320, 432, 433, 550, 589, 704, 705, 960, 961, 1280].flatMap(width 
   [550, 588, 589, 704, 720, 760, 761, 800, 832, 833].map(height => [width, height]),
 )
 
-// The fifth portrait of season 1 is finished, and the goat has been paid.
-const works = Array(5).fill({ strokes: Array(6).fill(25) })
-works[4] = { ...works[4], ashore: "goat" }
-const bookmark = stage => JSON.stringify({ seed: 1, works, stage })
-
-function resize(tab, [width, height]) {
-  const metrics = { width, height, deviceScaleFactor: 1, mobile: false }
-  return tab.call("Emulation.setDeviceMetricsOverride", metrics)
-}
+const paidTheGoat = { ashore: "goat" }
 
 const wrong = []
 
@@ -74,35 +67,18 @@ async function look(tab, size, where, longest = {}) {
   if (fault) wrong.push(`${size.join(" by ")}, ${where}: ${fault}`)
 }
 
-async function reloadAt(tab, stage) {
-  await tab.run(`localStorage.season = '${bookmark(stage)}'; scrollTo(0, 1000)`)
-  await tab.navigate("location.reload()")
-  await until("the page is reloaded", () => tab.text(".welcome"))
-}
-
-// Presses the screen's button from the bottom of the page, until the next screen has been drawn.
-async function scrollAndGoOn(tab, selector) {
-  const press = `scrollTo(0, 1000), document.querySelector("[autofocus]").click()`
-  const nextFrame = "new Promise(requestAnimationFrame)"
-  await until(`${selector} is reached`, async () => {
-    await tab.run(`${press}, ${nextFrame}`)
-    return tab.run(`!!document.querySelector("${selector}")`)
-  })
-  await tab.run(nextFrame)
-}
-
-await withBrowser(async openStudio => {
-  const tab = await openStudio()
+await withBrowser(async browser => {
+  const tab = await openStudio(browser)
   for (const size of phones) {
-    await resize(tab, size)
-    await reloadAt(tab, "studio")
-    await scrollAndGoOn(tab, ".done")
-    await scrollAndGoOn(tab, ".harbor")
+    await tab.resize(size)
+    await reloadAt(tab, 5, "studio", paidTheGoat)
+    await goOnTo(tab, ".done")
+    await goOnTo(tab, ".harbor")
     await look(tab, size, "as the ship sails")
-    await scrollAndGoOn(tab, ".spouse")
+    await goOnTo(tab, ".spouse")
     await look(tab, size, "on skipping to the wedding")
-    await reloadAt(tab, "wedding")
-    await scrollAndGoOn(tab, ".spouse")
+    await reloadAt(tab, 5, "wedding", paidTheGoat)
+    await goOnTo(tab, ".spouse")
     await look(tab, size, "on carrying on")
   }
 
@@ -110,13 +86,13 @@ await withBrowser(async openStudio => {
   const features = [{ name: "prefers-reduced-motion", value: "reduce" }]
   await tab.call("Emulation.setEmulatedMedia", { features })
   for (const [stage, longest] of [["wedding", longestAtWedding], ["voyage", longestAtSea]]) {
-    await reloadAt(tab, stage)
-    await scrollAndGoOn(tab, ".harbor")
+    await reloadAt(tab, 5, stage, paidTheGoat)
+    await goOnTo(tab, ".harbor")
     if (stage === "voyage") await tab.run("window.setTimeout = () => 0")
     for (const hidden of [true, false]) {
       await tab.call("Emulation.setScrollbarsHidden", { hidden })
       for (const size of [...screens, ...phones, ...edges]) {
-        await resize(tab, size)
+        await tab.resize(size)
         await look(tab, size, `at the ${stage}${hidden ? "" : ", with a scrollbar"}`, longest)
       }
     }

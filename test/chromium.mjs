@@ -84,6 +84,11 @@ async function openTab(chromium, url) {
     call,
     run,
     navigate,
+    nextFrame: () => run("new Promise(requestAnimationFrame)"),
+    resize: ([width, height]) => {
+      const metrics = { width, height, deviceScaleFactor: 1, mobile: false }
+      return call("Emulation.setDeviceMetricsOverride", metrics)
+    },
     text: selector => run(`document.querySelector("${selector}")?.textContent`),
     space: type => call("Input.dispatchKeyEvent", { type, key: " ", windowsVirtualKeyCode: 32 }),
   }
@@ -97,26 +102,14 @@ export async function until(what, isSo) {
   assert.fail(`expected that ${what}`)
 }
 
-// Opens a season afresh, and waits until its first feature can be painted.
-async function openStudio(chromium, server, season) {
-  const origin = `http://127.0.0.1:${server.address().port}`
-  const tab = await openTab(chromium, `${origin}${folder}?season=${season}`)
-  await until("the page loads", async () => (await tab.text(".grand")) === "Take up the brush")
-  await tab.run(`document.querySelector(".grand").click()`)
-  await until("the studio opens", () => tab.text("#brush"))
-
-  // A new screen takes no presses for 400 ms. This waits on the page's clock, in case it's slow.
-  await tab.run("new Promise(resolve => setTimeout(resolve, 1000))")
-  return tab
-}
-
-// Gives `play` a function that opens the studio in a new tab.
+// Gives `play` a browser. Opening a tab, at a query such as "?season=1", clears what's been kept.
 export async function withBrowser(play) {
   const profile = await mkdtemp(join(tmpdir(), "likeness-"))
   const server = await serveSite()
   const chromium = startChromium(profile)
+  const site = `http://127.0.0.1:${server.address().port}${folder}`
   try {
-    await play((season = 1) => openStudio(chromium, server, season))
+    await play({ openTab: query => openTab(chromium, site + query) })
   } finally {
     await chromium.stop()
     server.close()

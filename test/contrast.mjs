@@ -2,8 +2,8 @@
 // With forced colors, dark or light, the ruler, the bars of doubts and any other marks are plain to
 // see. A page test can't force colors or read the screen's pixels, so this drives the built site.
 import assert from "node:assert/strict"
-import { until, withBrowser } from "./chromium.mjs"
-import { goOnTo } from "./looking.mjs"
+import { withBrowser } from "./chromium.mjs"
+import { goOnTo, holdToTheLimit, openStudio, reloadAt } from "./playing.mjs"
 
 // Runs in the page. For each pixel of two pictures, says whether their contrast is at least 3 to 1.
 async function contrasts(pictures) {
@@ -62,14 +62,6 @@ async function expectScale(tab, where) {
   if (ticks < 20) wrong.push(`${where}: the scale has ${ticks} of its first 20 ticks`)
 }
 
-async function carryOnAt(tab, bookmark) {
-  await tab.run(`localStorage.season = '${JSON.stringify({ seed: 1, ...bookmark })}'`)
-  await tab.navigate("location.reload()")
-  await until("the season is offered", () => tab.text(".welcome"))
-  await tab.run(`document.querySelector(".grand").click()`)
-  await until("the season is carried on", () => tab.text(".purse"))
-}
-
 function setColors(tab, scheme, forced) {
   const features = [
     { name: "forced-colors", value: forced },
@@ -106,39 +98,34 @@ async function expectEveryMark(tab, scheme, where) {
 }
 
 // These are the screens of the fourth commission, which has the fullest ship.
-const earlier = Array(3).fill({ strokes: Array(6).fill(25) })
-const places = [
-  { stage: "dock", works: [...earlier, { strokes: [] }] },
-  { stage: "studio", works: [...earlier, { strokes: [25] }] },
-  { stage: "wedding", works: [...earlier, earlier[0]] },
-]
+const places = { dock: { strokes: [] }, studio: { strokes: [25] }, wedding: {} }
 
-await withBrowser(async openStudio => {
+await withBrowser(async browser => {
   for (const scheme of ["dark", "light"]) {
-    const tab = await openStudio()
-    const metrics = { width: 1280, height: 800, deviceScaleFactor: 1, mobile: false }
-    await tab.call("Emulation.setDeviceMetricsOverride", metrics)
+    const tab = await openStudio(browser)
+    await tab.resize([1280, 800])
     await setColors(tab, scheme, "active")
-    await tab.space("keyDown")
-    await until("the brow is perfect", async () => /Perfection/.test(await tab.text("#brush")))
+    await holdToTheLimit(tab)
     await expectScale(tab, scheme)
     await expectAllPlain(tab, ".pin", 2, scheme)
     await expectAllPlain(tab, ".stroke", 1, scheme)
     await expectAllPlain(tab, "button.icon", 1, scheme)
     await tab.space("keyUp")
 
-    await carryOnAt(tab, { works: [{ strokes: [20, 0, 0, 0, 0, 0] }], stage: "wedding" })
+    await reloadAt(tab, 1, "wedding", { strokes: [20, 0, 0, 0, 0, 0] })
+    await goOnTo(tab, ".purse")
     const doubts = `[...document.querySelectorAll(".doubts")].map(it => it.textContent)`
     assert.deepEqual(await tab.run(doubts), ["400", "2,839", "4,615"])
     await expectAllPlain(tab, ".share:first-child", 3, scheme)
 
-    for (const place of places) {
-      await carryOnAt(tab, place)
-      const count = await expectEveryMark(tab, scheme, place.stage)
-      if (place.stage !== "dock") assert.ok(count > 0, `the ${place.stage} has no marks`)
+    for (const [stage, work] of Object.entries(places)) {
+      await reloadAt(tab, 4, stage, work)
+      await goOnTo(tab, ".purse")
+      const count = await expectEveryMark(tab, scheme, stage)
+      if (stage !== "dock") assert.ok(count > 0, `the ${stage} has no marks`)
     }
 
-    await carryOnAt(tab, { stage: "wedding", works: Array(5).fill(earlier[0]) })
+    await reloadAt(tab, 5, "wedding")
     await goOnTo(tab, ".gallery")
     await expectEveryMark(tab, scheme, "gallery")
   }

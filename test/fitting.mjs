@@ -3,13 +3,14 @@
 // and from 660 by 360 sideways. A page test can't measure text, so this drives the built site.
 import assert from "node:assert/strict"
 import { withBrowser } from "./chromium.mjs"
-import { expectAllToFit, goOnTo, look, phones, screens } from "./looking.mjs"
+import { expectAllToFit, look, phones, screens } from "./looking.mjs"
+import { goOnTo, openStudio, settle, tapSpace } from "./playing.mjs"
 
 // Season 1 has long names side by side on the ruler. Season 14 has every size of ship too, and its
 // last neck has the tallest stack of names that there can be.
-await withBrowser(async openStudio => {
+await withBrowser(async browser => {
   for (const season of [1, 14]) {
-    const tab = await openStudio(season)
+    const tab = await openStudio(browser, season)
     await tab.call("Emulation.setScrollbarsHidden", { hidden: true })
     for (let commission = 1; commission <= 5; commission++) {
       for (let painted = 0; painted <= 6; painted++) {
@@ -18,10 +19,11 @@ await withBrowser(async openStudio => {
         if (season === 14 && painted === 5) await look(tab, screens, where)
         await look(tab, phones, where)
         if (painted === 6) break
-        await tab.space("keyDown")
-        await tab.space("keyUp")
+        await tapSpace(tab)
       }
-      if (commission < 5) await goOnTo(tab, "#brush")
+      if (commission === 5) break
+      await goOnTo(tab, "#brush")
+      await settle(tab)
     }
   }
 })

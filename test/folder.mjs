@@ -3,14 +3,14 @@
 // When a new season drops the old one from the address, that stays in the folder too.
 import assert from "node:assert/strict"
 import { folder, until, withBrowser } from "./chromium.mjs"
+import { goOnTo, openStudio, tapSpace } from "./playing.mjs"
 
-await withBrowser(async openStudio => {
-  const tab = await openStudio()
+await withBrowser(async browser => {
+  const tab = await openStudio(browser)
 
   // Taps of Space get through every screen as far as the gallery.
   await until("the gallery is hung", async () => {
-    await tab.space("keyDown")
-    await tab.space("keyUp")
+    await tapSpace(tab)
     return tab.text(".gallery")
   })
 
@@ -20,9 +20,6 @@ await withBrowser(async openStudio => {
   const link = `${await tab.run("location.origin")}${folder}?season=1`
   assert.equal(await tab.text(".notice"), `Send your friend this link: ${link}`)
 
-  await until("a new season begins", async () => {
-    await tab.run(`document.querySelector(".gallery .grand")?.click()`)
-    return tab.text("#brush")
-  })
+  await goOnTo(tab, "#brush")
   assert.deepEqual(await tab.run("[location.pathname, location.search]"), [folder, ""])
 })

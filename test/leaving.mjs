@@ -5,6 +5,7 @@
 import assert from "node:assert/strict"
 import { setTimeout as sleep } from "node:timers/promises"
 import { until, withBrowser } from "./chromium.mjs"
+import { openStudio } from "./playing.mjs"
 
 // The browser blurs the page's window when a frame takes the focus, and doesn't hide it.
 const loseFocus = `document.body.appendChild(document.createElement("iframe")).contentWindow.focus()`
@@ -31,8 +32,8 @@ async function leaveMidStroke(tab, leave, feature, next) {
   assert.deepEqual([await fee(), await tab.text("#brush")], [fixed, movedOn])
 }
 
-await withBrowser(async openStudio => {
-  const tab = await openStudio()
+await withBrowser(async browser => {
+  const tab = await openStudio(browser)
   await leaveMidStroke(tab, loseFocus, "brow", "eyes")
   await leaveMidStroke(tab, reportHidden, "eyes", "nose")
   await leaveMidStroke(tab, loseFocus, "nose", "ears")

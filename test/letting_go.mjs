@@ -5,6 +5,7 @@
 import assert from "node:assert/strict"
 import { isDeepStrictEqual } from "node:util"
 import { withBrowser } from "./chromium.mjs"
+import { openStudio } from "./playing.mjs"
 
 // The numbers are the bits of an event's `buttons`.
 const mouseButtons = { left: 1, right: 2, middle: 4 }
@@ -50,7 +51,7 @@ async function handsOn(tab) {
       const event = { type, code: input, key, text: isDown ? text : "", modifiers }
       await tab.call("Input.dispatchKeyEvent", event)
     }
-    await tab.run("new Promise(requestAnimationFrame)")
+    await tab.nextFrame()
   }
 }
 
@@ -96,10 +97,10 @@ async function isPaintedRightly(tab, toggle, stroke, earlierCount) {
   return isRight
 }
 
-await withBrowser(async openStudio => {
+await withBrowser(async browser => {
   const wrong = []
   while (strokes.length > 0) {
-    const tab = await openStudio()
+    const tab = await openStudio(browser)
     const toggle = await handsOn(tab)
     for (let count = 0; count < strokesPerPortrait && strokes.length > 0; count++) {
       const stroke = strokes.shift()

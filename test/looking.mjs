@@ -1,6 +1,5 @@
 // Checks that a studio or a dock fits screens of many sizes, for fitting.mjs and docking.mjs.
 import assert from "node:assert/strict"
-import { until } from "./chromium.mjs"
 
 export const phones = [[320, 550], [375, 553], [360, 640], [660, 360], [667, 375], [844, 390]]
 
@@ -96,20 +95,11 @@ const wrong = new Map()
 
 export async function look(tab, sizes, where) {
   for (const [width, height] of sizes) {
-    const metrics = { width, height, deviceScaleFactor: 1, mobile: false }
-    await tab.call("Emulation.setDeviceMetricsOverride", metrics)
+    await tab.resize([width, height])
     const [fault] = await tab.run(`(${faults})()`)
     const screen = `${width} by ${height}`
     if (fault && !wrong.has(screen)) wrong.set(screen, `${screen}, ${where}: ${fault}`)
   }
-}
-
-export async function goOnTo(tab, selector) {
-  const press = `document.querySelector(".grand, .link").click()`
-  await until(`${selector} is reached`, () =>
-    tab.run(`${press}, !!document.querySelector("${selector}")`),
-  )
-  await tab.run("new Promise(resolve => setTimeout(resolve, 500))")
 }
 
 export function expectAllToFit() {

@@ -5,6 +5,7 @@
 import assert from "node:assert/strict"
 import { until, withBrowser } from "./chromium.mjs"
 import { phones, screens } from "./looking.mjs"
+import { goOnTo, openStudio, reloadAt, waitForOffer } from "./playing.mjs"
 
 // Runs in the page. If nothing can scroll, it doesn't matter where a reload leaves the page.
 function faults(needed) {
@@ -26,54 +27,44 @@ async function expectToFit(tab, needed) {
   const wrong = []
   await tab.call("Emulation.setScrollbarsHidden", { hidden: true })
   for (const [width, height] of [...screens, ...phones, ...edges]) {
-    const metrics = { width, height, deviceScaleFactor: 1, mobile: false }
-    await tab.call("Emulation.setDeviceMetricsOverride", metrics)
+    await tab.resize([width, height])
     const [fault] = await tab.run(`(${faults})(${JSON.stringify(needed)})`)
     if (fault) wrong.push(`${width} by ${height}: ${fault}`)
   }
   assert.deepEqual(wrong, [])
 }
 
-const offersToCarryOn = tab =>
-  until("the season is offered", async () => (await tab.text(".grand")) === "Carry on")
-
-async function carryOn(tab) {
-  await offersToCarryOn(tab)
-  await tab.run(`document.querySelector(".grand").click()`)
-  await until("the season is carried on", () => tab.text(".purse"))
-}
-
 const line = "You have played on in another page."
 const givesWay = tab =>
   until("the page gives way", async () => (await tab.text(".overtaken")) === line)
 
-// With 25 touches on every feature, this is the fifth wedding.
-const works = Array(5).fill({ strokes: Array(6).fill(25) })
-const bookmark = JSON.stringify({ seed: 1, works, stage: "wedding" })
-
-await withBrowser(async openStudio => {
-  const tab = await openStudio()
+await withBrowser(async browser => {
+  const tab = await openStudio(browser)
   await tab.space("keyDown")
   await tab.navigate("location.reload()")
-  await carryOn(tab)
+  await waitForOffer(tab)
+  await goOnTo(tab, ".purse")
   assert.equal(await tab.text("#brush"), "Hold to flatter the eyes")
 
-  await tab.run(`localStorage.season = '${bookmark}'; localStorage["best purse"] = 12345`)
+  await reloadAt(tab, 5, "wedding")
+  await tab.run(`localStorage["best purse"] = 12345`)
   await tab.navigate(`location.search = "?season=abc"`)
-  await offersToCarryOn(tab)
+  await waitForOffer(tab)
   assert.equal(await tab.text("#kept"), "Commission 5 of 5, with 3,075 crowns.")
   await expectToFit(tab, [".damaged", "#kept", ".grand", ".link", ".best"])
 
-  await carryOn(tab)
+  await goOnTo(tab, ".purse")
   await tab.navigate(`location.search = "?season=1"`)
-  await carryOn(tab)
+  await waitForOffer(tab)
+  await goOnTo(tab, ".purse")
   await tab.navigate("history.back()")
   await givesWay(tab)
   await expectToFit(tab, [".overtaken", "#kept", ".grand", ".link", ".best"])
 
   await tab.navigate(`location.search = "?season=1"`)
-  await carryOn(tab)
-  const other = await openStudio(14)
+  await waitForOffer(tab)
+  await goOnTo(tab, ".purse")
+  const other = await openStudio(browser, 14)
   await other.run(`localStorage["best purse"] = 12345`)
   await tab.call("Page.bringToFront")
   await givesWay(tab)
