@@ -89,6 +89,7 @@ async function openTab(chromium, url) {
       const metrics = { width, height, deviceScaleFactor: 1, mobile: false }
       return call("Emulation.setDeviceMetricsOverride", metrics)
     },
+    hideScrollbars: (hidden = true) => call("Emulation.setScrollbarsHidden", { hidden }),
     text: selector => run(`document.querySelector("${selector}")?.textContent`),
     space: type => call("Input.dispatchKeyEvent", { type, key: " ", windowsVirtualKeyCode: 32 }),
   }

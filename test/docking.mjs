@@ -3,6 +3,7 @@
 // after a bribe.
 import assert from "node:assert/strict"
 import { withBrowser } from "./chromium.mjs"
+import { dock, studio } from "./layouts.mjs"
 import { expectAllToFit, look, phones, screens } from "./looking.mjs"
 import { goOnTo, holdToTheLimit, openStudio, settle } from "./playing.mjs"
 
@@ -17,7 +18,7 @@ async function paint(tab, { flattersEyes }) {
 await withBrowser(async browser => {
   const tab = await openStudio(browser, 1)
   const sizes = [...screens, ...phones]
-  await tab.call("Emulation.setScrollbarsHidden", { hidden: true })
+  await tab.hideScrollbars()
   for (let commission = 2; commission <= 5; commission++) {
     await paint(tab, { flattersEyes: commission <= 3 })
     await goOnTo(tab, ".dock")
@@ -28,12 +29,12 @@ await withBrowser(async browser => {
     if (isBribing) await tab.run(`document.querySelector("[aria-label$='chaplain']").click()`)
 
     // The fifth ship is no fuller than the fourth.
-    await look(tab, commission < 5 ? sizes : phones, `dock ${commission}`)
+    await look(tab, dock, commission < 5 ? sizes : phones, `dock ${commission}`)
     await goOnTo(tab, "#brush")
     await settle(tab)
     if (!isBribing) continue
     assert.equal(await tab.text(".ashore"), "The chaplain stays ashore.")
-    await look(tab, sizes, "with the chaplain ashore")
+    await look(tab, studio(), sizes, "with the chaplain ashore")
   }
 })
 expectAllToFit()

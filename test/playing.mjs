@@ -5,10 +5,11 @@ import { until } from "./chromium.mjs"
 export const settle = tab => tab.run("new Promise(resolve => setTimeout(resolve, 500))")
 
 // Runs in the page. It presses from the bottom, since each new screen has to open at the top.
-function pressUnlessAt(selector) {
+async function pressUnlessAt(selector) {
   if (document.querySelector(selector)) return true
   scrollTo(0, 1000)
   document.querySelector(".grand, .link").click()
+  await new Promise(requestAnimationFrame)
   return false
 }
 

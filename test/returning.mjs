@@ -4,35 +4,13 @@
 // which is returned to by a real tab and a real Back.
 import assert from "node:assert/strict"
 import { until, withBrowser } from "./chromium.mjs"
-import { phones, screens } from "./looking.mjs"
+import { welcome } from "./layouts.mjs"
+import { expectAllToFit, grid, look, phones, screens } from "./looking.mjs"
 import { goOnTo, openStudio, reloadAt, waitForOffer } from "./playing.mjs"
 
-// Runs in the page. If nothing can scroll, it doesn't matter where a reload leaves the page.
-function faults(needed) {
-  const found = []
-  const page = document.documentElement
-  if (page.scrollWidth > page.clientWidth) found.push("the page is too wide")
-  if (page.scrollHeight > innerHeight) found.push("the page is too tall")
-  for (const selector of needed) {
-    const box = document.querySelector(selector).getBoundingClientRect()
-    if (box.height === 0 || box.top < 0 || box.left < 0) found.push(`${selector} is out of sight`)
-  }
-  return found
-}
-
 // These are at the edges of the welcome screen's own layouts.
-const edges = [640, 641, 992, 993].flatMap(width => [550, 672, 673].map(high => [width, high]))
-
-async function expectToFit(tab, needed) {
-  const wrong = []
-  await tab.call("Emulation.setScrollbarsHidden", { hidden: true })
-  for (const [width, height] of [...screens, ...phones, ...edges]) {
-    await tab.resize([width, height])
-    const [fault] = await tab.run(`(${faults})(${JSON.stringify(needed)})`)
-    if (fault) wrong.push(`${width} by ${height}: ${fault}`)
-  }
-  assert.deepEqual(wrong, [])
-}
+const edges = grid([640, 641, 992, 993], [550, 672, 673])
+const sizes = [...screens, ...phones, ...edges]
 
 const line = "You have played on in another page."
 const givesWay = tab =>
@@ -40,6 +18,7 @@ const givesWay = tab =>
 
 await withBrowser(async browser => {
   const tab = await openStudio(browser)
+  await tab.hideScrollbars()
   await tab.space("keyDown")
   await tab.navigate("location.reload()")
   await waitForOffer(tab)
@@ -51,7 +30,7 @@ await withBrowser(async browser => {
   await tab.navigate(`location.search = "?season=abc"`)
   await waitForOffer(tab)
   assert.equal(await tab.text("#kept"), "Commission 5 of 5, with 3,075 crowns.")
-  await expectToFit(tab, [".damaged", "#kept", ".grand", ".link", ".best"])
+  await look(tab, welcome(".damaged", ".link"), sizes, "with a damaged link")
 
   await goOnTo(tab, ".purse")
   await tab.navigate(`location.search = "?season=1"`)
@@ -59,7 +38,7 @@ await withBrowser(async browser => {
   await goOnTo(tab, ".purse")
   await tab.navigate("history.back()")
   await givesWay(tab)
-  await expectToFit(tab, [".overtaken", "#kept", ".grand", ".link", ".best"])
+  await look(tab, welcome(".overtaken", ".link"), sizes, "overtaken in the same season")
 
   await tab.navigate(`location.search = "?season=1"`)
   await waitForOffer(tab)
@@ -70,5 +49,6 @@ await withBrowser(async browser => {
   await givesWay(tab)
   await until("the best purse is shown", () => tab.text(".best"))
   assert.equal(await tab.text("#kept"), "This replaces your unfinished season.")
-  await expectToFit(tab, [".overtaken", "#kept", ".grand", ".best"])
+  await look(tab, welcome(".overtaken"), sizes, "overtaken by another season")
 })
+expectAllToFit()
