@@ -1,5 +1,6 @@
 import test_tabs { css, open_tab, wait }
-import ./playing { begin, brush_button, deliver, gains, go_on, leave_wedding, paint }
+import ./measuring { expect_in_sight }
+import ./playing { begin, deliver, gains, go_on, leave_wedding, paint }
 
 with test_tabs
 
@@ -38,7 +39,7 @@ test "a wedding plays with the sound on, and Space goes on painting once it's sw
   expect tab.is_visible("You are paid 84 crowns.")
   leave_wedding(tab)
   tab.click("Sound")
-  paint(tab, [5], pace: 45ms)
+  paint(tab, [5])
   expect gains(tab) == ["+10", "+0"]
   tab.reload()
   go_on(tab)
@@ -55,10 +56,6 @@ test "on a phone, a full ship and the button are all on the screen at once" {
     leave_wedding(tab)
   }
 
-  boxes = tab.bounding_boxes(css(".passenger")) + [tab.bounding_box(brush_button)]
-  expect boxes.size == 7
-  for box in boxes {
-    expect box.x >= 0.0 and box.x + box.width <= 360.0
-    expect box.y >= 0.0 and box.y + box.height <= 720.0
-  }
+  expect tab.count(css(".passenger")) == 6
+  expect_in_sight(tab, [".passenger", "#brush"], 360, 720)
 }

@@ -3,6 +3,7 @@ import ./face { Face }
 import ./measuring { drawn_face, shows }
 import ./playing {
   begin, bribe, brush_button, deliver, gains, go_on, leave_wedding, paint, reach_second_dock,
+  tap_through,
 }
 import ./season { Season }
 import ./ship { Passenger }
@@ -78,7 +79,7 @@ test "the next commission pays more for a quicker brush, and adds to the purse" 
   leave_wedding(tab)
   expect tab.is_visible("Commission 2 of 5") and tab.count(css(".passenger")) == 4
   expect tab.has_text(css(".terms"), "I pay 25 crowns, and 2 more for each touch")
-  paint(tab, [0, 20], pace: 45ms)
+  paint(tab, [0, 20])
   expect gains(tab) == ["+0", "+40", "+0"]
   deliver(tab, [0, 0, 0, 0])
   expect tab.texts(purse) == ["Purse: 100"]
@@ -146,8 +147,7 @@ test "his touches of each feature are set beside the player's, from the first we
 // Without the captain, his fee is 937.
 test "the wedding names whoever the Maestro paid, and takes that from what he earned" {
   tab = begin()
-  deliver(tab, [0, 0, 0, 0, 0, 0])
-  leave_wedding(tab)
+  tap_through(tab, 1)
   deliver(tab, [0, 0, 0, 0, 0, 0])
   expect tab.texts(css(".rival p")) == [
     "Your rival, the Maestro, would have sent this, and earned 857 crowns after paying the captain 80 to stay ashore.",
@@ -195,13 +195,9 @@ test "the second voyage starts with no doubts counted" {
 test "on the fullest ship everyone has their own pin and doubts, and only the goat is wed" {
   set_time_limit(120s)
   tab = begin()
-  for _ in 0..4 {
-    deliver(tab, [0, 0, 0, 0, 0, 0])
-    leave_wedding(tab)
-  }
-
+  tap_through(tab, 4)
   expect tab.texts(css(".pin")) == ["sitter", "cousin", "jester"]
-  deliver(tab, [0, 0, 47, 0, 31, 0], pace: 30ms)
+  deliver(tab, [0, 0, 47, 0, 31, 0])
   expect tab.texts(headline) == ["Margravine Grizelda marries the goat!"]
   expect tab.texts(css(".tally .name"))
     == ["Count Casimir", "The cousin", "The cook", "The captain", "The jester", "The goat ♥"]
@@ -231,7 +227,7 @@ test "a bribe that saves the wedding is well spent, and makes no difference to t
   paid = reach_second_dock()
   bribe(paid, "cook")
   expect paid.texts(purse) == ["Purse: 95"]
-  paint(paid, [40, 0, 0, 0, 0, 40], pace: 45ms)
+  paint(paid, [40, 0, 0, 0, 0, 40])
   go_on(paid)
   expect paid.count(reckoning) == 0
   go_on(paid)
@@ -245,7 +241,7 @@ test "a bribe that saves the wedding is well spent, and makes no difference to t
 
   unpaid = reach_second_dock(browser: "other")
   go_on(unpaid)
-  deliver(unpaid, [40, 0, 0, 0, 0, 40], pace: 45ms)
+  deliver(unpaid, [40, 0, 0, 0, 0, 40])
   expect unpaid.texts(css(".greeted .name, .greeted .doubts")) == ["The cook ♥", "427"]
   expect unpaid.texts(purse) == ["Purse: 175"] and unpaid.count(reckoning) == 0
   expect unpaid.texts(his_work) == rival
@@ -266,7 +262,7 @@ test "nor if another wrong person is wed" {
   set_time_limit(120s)
   tab = reach_second_dock()
   bribe(tab, "cook")
-  deliver(tab, [56, 0, 0, 0, 40, 40], pace: 45ms)
+  deliver(tab, [56, 0, 0, 0, 40, 40])
   expect tab.texts(headline) == ["Archduke Pomfret marries the cousin!"]
   expect tab.texts(doubts)[..2] == ["6,336", "2,836"]
   expect tab.is_visible("You lose your fee of 457 crowns.") and tab.texts(purse) == ["Purse: 95"]

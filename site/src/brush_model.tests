@@ -1,6 +1,6 @@
 import random
 import test_tabs { BrowserTab, open_blank_tab, wait }
-import ./playing as play { brush_button, gains, time_for }
+import ./playing { begin, brush_button, enter_studio, gains, go_on, hold_for }
 
 with test_tabs
 
@@ -81,7 +81,7 @@ fn move(tab: BrowserTab, hand: Hand, is_down: Bool, has_real_mouse: Bool) {
 }
 
 fn compare_with_model(steps: [Step], has_real_mouse: Bool) {
-  tab = play.enter_studio()
+  tab = enter_studio()
   tab.hover(brush_button)
   var model = Model {}
   for step in steps {
@@ -139,7 +139,7 @@ test "so they do with a real mouse" {
 }
 
 test "a press counts from 200 ms" {
-  tab = play.begin()
+  tab = begin()
   for time in [199ms, 201ms] {
     tab.key_down("space")
     wait(time)
@@ -154,9 +154,9 @@ test "a second finger neither starts a stroke nor ends one" {
   tab = open_blank_tab()
   tab.add_touch_screen()
   tab.visit("/?season=1")
-  play.go_on(tab)
+  go_on(tab)
   tab.finger_down(brush_button, 10.0, 10.0)
-  wait(time_for(3))
+  hold_for(tab, 3)
   tab.finger_down(brush_button, 60.0, 10.0, finger: 2)
   tab.finger_up(finger: 2)
   wait(100ms)

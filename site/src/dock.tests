@@ -1,4 +1,4 @@
-import test_tabs { BrowserTab, css, open_blank_tab, wait }
+import test_tabs { css, open_blank_tab, wait }
 import ./measuring { shows }
 import ./playing { begin, bribe, deliver, each_feature, gains, go_on, paint, reach_second_dock }
 import ./season { Season }
@@ -50,7 +50,7 @@ test "choosing is free, and a double click pays once and spends no feature" {
 
   // The marks that are left would give the neck.
   expect tab.is_visible("★ Passion: the mouth")
-  paint(tab, [0, 0, 0, 0, 10, 0], pace: 45ms)
+  paint(tab, [0, 0, 0, 0, 10, 0])
   expect gains(tab) == ["+0", "+0", "+0", "+0", "+60", "+0"] and tab.is_visible("Fee: 85 crowns")
   deliver(tab, [])
   expect tab.texts(purse) == ["Purse: 180"]
@@ -105,7 +105,7 @@ test "the only passenger who makes flattery a risk won't be bought" {
   expect tab.texts(purse) == ["Purse: 145"] and tab.texts(for_sale) == ["The cousin", "The cook"]
   expect tab.texts(css(".refusal")) == ["The captain won't be bought."]
   go_on(tab)
-  deliver(tab, each_feature(70), pace: 45ms)
+  deliver(tab, each_feature(70))
   expect tab.texts(css(".doubts")) == ["22,299", "22,314", "22,532", "17,755"]
 }
 
@@ -126,7 +126,7 @@ test "whoever is paid has no card, pin or remark, and no place on the ship" {
   sailing = Season(1).commissions[1].ship.passengers.filter(other => other.role != :cook)
   for i, other in sailing { expect shows(tab, ".passenger:nth-child({i + 1})", other) }
   expect tab.texts(css(".pin")) == ["sitter", "cousin"]
-  paint(tab, [56], pace: 45ms)
+  paint(tab, [56])
   expect tab.texts(css(".apprentice p"))
     == ["Master, that’s the cousin! Is there a ▽ left to save us?"]
   paint(tab, [0, 0, 0, 0, 0])

@@ -1,5 +1,5 @@
 import test_tabs { BrowserTab, css, wait }
-import ./playing { begin, bribe, deliver, each_feature, go_on, leave_wedding }
+import ./playing { begin, bribe, deliver, each_feature, go_on, leave_wedding, tap_through }
 import ./season { Season }
 
 with test_tabs
@@ -10,7 +10,7 @@ fn play_season(tab: BrowserTab, first: [Int]) {
   deliver(tab, first)
   for index in 1..5 {
     leave_wedding(tab)
-    deliver(tab, [10, 0, 0, 0, 0, 0], pace: 50ms - 5ms * index)
+    deliver(tab, [10, 0, 0, 0, 0, 0])
   }
 
   go_on(tab)
@@ -66,11 +66,7 @@ test "a purse counts toward the best at the fifth wedding, and until then the ol
   set_time_limit(120s)
   tab = begin()
   tab.store(:local, "best purse", "30")
-  for _ in 0..4 {
-    deliver(tab, [0, 0, 0, 0, 0, 0])
-    leave_wedding(tab)
-  }
-
+  tap_through(tab, 4)
   expect tab.stored(:local, "best purse") == "30"
   deliver(tab, [0, 0, 0, 0, 0, 0])
   tab.reload()
@@ -80,12 +76,12 @@ test "a purse counts toward the best at the fifth wedding, and until then the ol
 test "a friend who follows the link to a new season gets the same ship" {
   set_time_limit(120s)
   tab = begin()
-  play_season(tab, [0, 0, 0, 0, 0, 0])
+  tap_through(tab, 5)
   tab.click("Paint a new season")
   wait(1s)
   ship = tab.texts(css(".passenger"))
   wishes = tab.texts(css(".wish"))
-  play_season(tab, [0, 0, 0, 0, 0, 0])
+  tap_through(tab, 5)
   tab.click("Challenge a friend")
   (_, number) = (tab.copied() else "").cut('=')
   seed = number?.to_int() else 0
@@ -97,7 +93,7 @@ test "a friend who follows the link to a new season gets the same ship" {
 
 test "a challenge links to this season, and a new season starts afresh" {
   tab = begin()
-  play_season(tab, [0, 0, 0, 0, 0, 0])
+  tap_through(tab, 5)
   tab.click("Challenge a friend")
   expect (tab.copied() else "").ends_with("/?season=1")
   expect tab.texts(css(".notice")) == ["The link is copied. It has these same five commissions."]
@@ -108,7 +104,7 @@ test "a challenge links to this season, and a new season starts afresh" {
 
 test "the address stops naming a friend's season once a new one is begun" {
   tab = begin()
-  play_season(tab, [0, 0, 0, 0, 0, 0])
+  tap_through(tab, 5)
   expect tab.address() == "/?season=1"
   tab.click("Paint a new season")
   expect tab.address() == "/"
@@ -119,7 +115,7 @@ fn reach_last_dock() -> BrowserTab {
   tab = begin()
   for index, fee in [175, 425, 625, 825] {
     if index > 0 { go_on(tab) }
-    deliver(tab, each_feature(25), pace: 50ms - 5ms * index)
+    deliver(tab, each_feature(25))
     expect tab.is_visible("You are paid {fee} crowns.")
     expect tab.has_text(css(".rival p"), "after paying") == (index == 1)
     go_on(tab)
@@ -134,7 +130,7 @@ test "25 touches on every feature of season 1 earn 3,075 crowns" {
   set_time_limit(120s)
   tab = reach_last_dock()
   go_on(tab)
-  deliver(tab, each_feature(25), pace: 30ms)
+  deliver(tab, each_feature(25))
   expect tab.is_visible("You are paid 1,025 crowns.")
   expect tab.texts(css(".purse")) == ["Purse: 3,075"]
   go_on(tab)
@@ -146,7 +142,7 @@ test "flattering everything to the limit weds five wrong people, and is rewarded
   tab = begin()
   for index in 0..5 {
     if index > 0 { leave_wedding(tab) }
-    deliver(tab, each_feature(70), pace: 50ms - 5ms * index)
+    deliver(tab, each_feature(70))
   }
 
   tab.click("Hang the gallery")
@@ -160,7 +156,7 @@ test "a bribe hangs under its portrait, and comes off both the purse and the bes
   set_time_limit(120s)
   tab = reach_last_dock()
   bribe(tab, "goat")
-  deliver(tab, each_feature(70), pace: 30ms)
+  deliver(tab, each_feature(70))
   expect tab.is_visible("Margravine Grizelda marries the cousin!")
   expect tab.is_visible("You lose your fee of 2,435 crowns.")
   expect tab.has_text(css(".rival p"), "after paying the goat 200")

@@ -1,5 +1,6 @@
 import test_tabs { BrowserTab, css }
-import ./playing { begin, brush_button, deliver, go_on, leave_wedding, paint }
+import ./measuring { expect_in_sight }
+import ./playing { begin, brush_button, deliver, leave_wedding, paint }
 
 with test_tabs
 
@@ -21,7 +22,7 @@ test "every pin can be read, and the button stays in sight and in place for a wh
   tab.resize(width, height)
   for _ in 0..5 {
     button = tab.bounding_box(brush_button)
-    expect button.y + button.height <= F64(height)
+    expect_in_sight(tab, ["#brush"], width, height)
     for _ in Feature.all {
       expect_legible_pins(tab)
       expect tab.bounding_box(brush_button) == button

@@ -1,5 +1,5 @@
 import test_tabs { BrowserTab, css, open_tab, wait }
-import ./playing { begin, brush_button, each_feature, deliver, leave_wedding, paint }
+import ./playing { begin, brush_button, deliver, each_feature, paint, tap_through }
 
 with test_tabs
 
@@ -28,11 +28,7 @@ test "on every screen, a key that was already down does nothing" {
   key = each("space", "enter", "tab")
   repeats = each(0, 3)
   tab = begin()
-  for _ in 0..3 {
-    deliver(tab, each_feature(0))
-    leave_wedding(tab)
-  }
-
+  tap_through(tab, 3)
   deliver(tab, each_feature(0))
   tab.reload()
 

@@ -1,5 +1,5 @@
 import test_tabs { css }
-import ./playing { begin, deliver, gains, go_on, leave_wedding, paint }
+import ./playing { begin, gains, paint, tap_through }
 
 with test_tabs
 
@@ -9,11 +9,10 @@ test "the letter marks the passion, and gives its rate and its tripled gains" {
   tab = begin()
   expect tab.count(marked_wish) == 0 and tab.count(css(".passion")) == 0
   expect not tab.has_text(css(".terms"), "passion")
-  deliver(tab, [0, 0, 0, 0, 0, 0])
-  leave_wedding(tab)
+  tap_through(tab, 1)
   expect tab.texts(marked_wish) == ["A mouth like a buttonhole"]
   expect tab.has_text(css(".terms"), "each touch of flattery, or 6 for my passion, the mouth.")
   expect tab.texts(css(".passion")) == ["★ Passion: the mouth"]
-  paint(tab, [10, 0, 0, 0, 10], pace: 45ms)
+  paint(tab, [10, 0, 0, 0, 10])
   expect gains(tab) == ["+20", "+0", "+0", "+0", "+60", "+0"] and tab.is_visible("Fee: 105 crowns")
 }

@@ -1,4 +1,4 @@
-// Reads faces back from their drawings.
+// Reads back what is drawn: where it is, and whose face it is.
 import test_tabs { BrowserTab, css }
 import ./face { Face, Level }
 import ./people { color }
@@ -47,4 +47,16 @@ pub fn numbers_in(path: Str) -> List<F64> {
   }
 
   spaced.words().list().filter_map(word => word.to_float())
+}
+
+// Expects a match for each selector, and that every match is wholly in a window of this size.
+pub fn expect_in_sight(tab: BrowserTab, selectors: [Str], width: Int, height: Int) {
+  for selector in selectors {
+    boxes = tab.bounding_boxes(css(selector))
+    expect not boxes.is_empty()
+    for box in boxes {
+      expect box.x >= 0.0 and box.x + box.width <= F64(width)
+      expect box.y >= 0.0 and box.y + box.height <= F64(height)
+    }
+  }
 }

@@ -1,7 +1,7 @@
 import test_tabs { BrowserTab, css, open_blank_tab, open_tab, wait }
 import ./playing {
   begin, bribe, brush_button, carry_on, deliver, each_feature, expect_at_easel, go_on,
-  leave_wedding, paint, paint_two_features, reach_second_dock,
+  leave_wedding, paint, paint_two_features, reach_second_dock, tap_through,
 }
 
 with test_tabs
@@ -10,14 +10,6 @@ const line = "You have played on in another page."
 const warning = "This replaces your unfinished season."
 const kept = css("#kept")
 const purse = css(".purse")
-
-// Taps through this many commissions, from a studio to a wedding.
-fn tap_through(tab: BrowserTab, count: Int) {
-  for index in 0..count {
-    if index > 0 { leave_wedding(tab) }
-    deliver(tab, each_feature(0))
-  }
-}
 
 test "a bribe that's paid in another page stays paid" {
   set_time_limit(120s)
@@ -36,7 +28,8 @@ test "a bribe that's paid in another page stays paid" {
 test "a page that was left at the last wedding doesn't erase a second attempt" {
   set_time_limit(120s)
   first = begin()
-  tap_through(first, 5)
+  tap_through(first, 4)
+  deliver(first, each_feature(0))
   second = open_tab("/?season=1")
   carry_on(second, 5, 125)
   go_on(second)
@@ -68,7 +61,6 @@ test "a lost wedding stays lost, and a gallery stays, but warns of a season that
   expect first.is_visible("Queen Hildegund marries the cook!") and first.screen() == wedding
   leave_wedding(first)
   tap_through(first, 4)
-  go_on(first)
   expect first.texts(css("dd"))[0] == "100" and not first.is_visible(warning)
   gallery = first.screen()
 
@@ -136,7 +128,8 @@ fn miss_play_in(tab: BrowserTab, other: BrowserTab) {
 test "a page that missed another's turn finds out before its next move, on every screen" {
   set_time_limit(120s)
   tab = begin()
-  tap_through(tab, 4)
+  tap_through(tab, 3)
+  deliver(tab, each_feature(0))
 
   // These reach a wedding, a dock, an easel, a finished portrait, the last voyage and its wedding.
   steps = each(0..6)
@@ -155,7 +148,6 @@ test "it also finds out as soon as it's looked at" {
   tab = paint_two_features()
   other = begin(browser: "other")
   tap_through(other, 5)
-  go_on(other)
   tab.hide()
   miss_play_in(tab, other)
   tab.show()
@@ -204,7 +196,6 @@ test "a season that's finished while storage is full doesn't come back" {
   tab = begin()
   tab.set_storage_full(true)
   tap_through(tab, 5)
-  go_on(tab)
   expect tab.texts(css("dd"))[0] == "125" and tab.count(kept) == 0
   tab.reload()
   expect tab.is_focused("Take up the brush") and tab.count(kept) == 0

@@ -1,7 +1,7 @@
 import test_tabs { BrowserTab, css }
 import ./measuring { drawn_face, shows }
 import ./people { People }
-import ./playing { begin, deliver, go_on, leave_wedding }
+import ./playing { begin, deliver, go_on, leave_wedding, tap_through }
 import ./season { Season, Seed }
 
 with test_tabs
@@ -66,8 +66,7 @@ test "every ship's passengers are named and marked before the first stroke" {
   tab = begin()
   for ship in cards {
     expect shown_cards(tab) == ship
-    deliver(tab, [0, 0, 0, 0, 0, 0])
-    leave_wedding(tab)
+    tap_through(tab, 1)
   }
 }
 
@@ -93,8 +92,7 @@ test "a phone has the same names and marks, in fewer words" {
   tab.resize(360, 720)
   for ship in cards {
     expect shown_cards(tab) == ship.map(shortened)
-    deliver(tab, [0, 0, 0, 0, 0, 0])
-    leave_wedding(tab)
+    tap_through(tab, 1)
   }
 }
 

@@ -1,7 +1,6 @@
 import test_tabs { BrowserTab, css, open_blank_tab }
-import ./playing {
-  begin, bribe, brush_button, deliver, each_feature, go_on, paint, reach_second_dock,
-}
+import ./measuring { expect_in_sight }
+import ./playing { begin, bribe, carry_on, deliver, each_feature, go_on, paint, reach_second_dock }
 
 with test_tabs
 
@@ -10,10 +9,7 @@ test "on a small phone, the portrait, the ruler and the button are on the screen
   tab = begin()
   for (width, height) in [(375, 553), (844, 390), (667, 375)] {
     tab.resize(width, height)
-    for target in [css(".canvas"), css(".gauge"), brush_button] {
-      box = tab.bounding_box(target)
-      expect box.y >= 0.0 and box.y + box.height <= F64(height)
-    }
+    expect_in_sight(tab, [".canvas", ".gauge", "#brush"], width, height)
   }
 }
 
@@ -44,24 +40,9 @@ test "the wedding's verdict is on the screen with its button, and its table isn'
   tab = reach_second_dock()
   tab.resize(width, height)
   bribe(tab, "cook")
-  deliver(tab, [40, 0, 0, 0, 0, 40], pace: 45ms)
-  for target in [".verdict h2", ".reckoning", ".grand"] {
-    box = tab.bounding_box(css(target))
-    expect box.y >= 0.0 and box.y + box.height <= F64(height)
-  }
-
+  deliver(tab, [40, 0, 0, 0, 0, 40])
+  expect_in_sight(tab, [".verdict h2", ".reckoning", ".grand"], width, height)
   for target in ["html", ".rival"] { expect not tab.overflows_horizontally(css(target)) }
-}
-
-fn expect_in_sight(tab: BrowserTab, selectors: [Str], width: Int, height: Int) {
-  for selector in selectors {
-    boxes = tab.bounding_boxes(css(selector))
-    expect not boxes.is_empty()
-    for box in boxes {
-      expect box.x >= 0.0 and box.x + box.width <= F64(width)
-      expect box.y >= 0.0 and box.y + box.height <= F64(height)
-    }
-  }
 }
 
 test "a season with a bribe can be played by keyboard alone, on the smallest screens" {
@@ -81,7 +62,7 @@ test "a season with a bribe can be played by keyboard alone, on the smallest scr
     go_on(tab)
     studio = [".passenger", ".passion", ".canvas", ".plaque", ".gauge", ".apprentice", "#brush"]
     expect_in_sight(tab, studio, width, height)
-    deliver(tab, each_feature(if index == 4 { 70 } else { 25 }), pace: 50ms - 5ms * index)
+    deliver(tab, each_feature(if index == 4 { 70 } else { 25 }))
   }
 
   go_on(tab)
@@ -89,11 +70,7 @@ test "a season with a bribe can be played by keyboard alone, on the smallest scr
   expect figures[0] == "1,850" and figures[2] == "1,850"
 }
 
-fn carry_on(tab: BrowserTab, place: Str, width: Int, height: Int) {
-  expect tab.texts(css("#kept")) == [place] and tab.is_focused("Carry on")
-  expect_in_sight(tab, ["#kept", ".grand", ".link"], width, height)
-  go_on(tab)
-}
+const offer = ["#kept", ".grand", ".link"]
 
 test "a season can be carried on by keyboard alone, on the smallest screens" {
   set_time_limit(120s)
@@ -105,21 +82,24 @@ test "a season can be carried on by keyboard alone, on the smallest screens" {
   for key in ["shift+tab", "shift+tab", "space"] { first.press(key) }
   expect first.is_visible("Pay the cook 80 crowns")
   first.reload()
-  carry_on(first, "Commission 2 of 5, with 175 crowns.", width, height)
+  expect_in_sight(first, offer, width, height)
+  carry_on(first, 2, 175)
   expect first.is_focused("Let them all sail") and first.texts(css(".purse")) == ["Purse: 175"]
   for key in ["shift+tab", "shift+tab", "space", "tab", "tab"] { first.press(key) }
   go_on(first)
-  paint(first, [40], pace: 45ms)
+  paint(first, [40])
   first.close()
 
   tab = open_blank_tab()
   tab.resize(width, height)
   tab.visit("/")
-  carry_on(tab, "Commission 2 of 5, with 95 crowns.", width, height)
+  expect_in_sight(tab, offer, width, height)
+  carry_on(tab, 2, 95)
   expect tab.is_visible("The cook stays ashore.") and tab.is_visible("Fee: 105 crowns")
-  deliver(tab, [0, 0, 0, 0, 40], pace: 45ms)
+  deliver(tab, [0, 0, 0, 0, 40])
   tab.reload()
-  carry_on(tab, "Commission 2 of 5, with 280 crowns.", width, height)
+  expect_in_sight(tab, offer, width, height)
+  carry_on(tab, 2, 280)
   expect tab.is_visible("Money well spent: the cook would have been wed.")
   expect_in_sight(tab, [".verdict h2", ".reckoning", ".grand"], width, height)
 
@@ -148,13 +128,14 @@ test "a phone shows the harbor with its words, and then the couple with the verd
   tab = reach_second_dock()
   tab.resize(width, height)
   bribe(tab, "cook")
-  paint(tab, [40, 0, 0, 0, 0, 40], pace: 45ms)
+  paint(tab, [40, 0, 0, 0, 0, 40])
   go_on(tab)
   expect tab.is_visible("185 crowns are at stake.") and tab.is_focused("Skip to the wedding")
   expect_in_sight(tab, [".harbor", "[role='status']", ".link"], width, height)
   go_on(tab)
   expect_wedding_in_sight(tab, width, height)
   tab.reload()
-  carry_on(tab, "Commission 2 of 5, with 280 crowns.", width, height)
+  expect_in_sight(tab, offer, width, height)
+  carry_on(tab, 2, 280)
   expect_wedding_in_sight(tab, width, height)
 }

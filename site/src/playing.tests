@@ -28,16 +28,26 @@ pub fn begin(seed: Int = 1, browser: Str = "tab") -> BrowserTab {
   tab
 }
 
-// How long to hold for this many touches. The first comes after 200 ms, and the rest at this pace.
-pub fn time_for(touches: Int, pace: Duration = 50ms) -> Duration {
-  200ms + pace * touches - pace / 2
+// The time between touches. These are the tests' own figures, so that they check the brush's.
+table pace_under(heading: Str) -> Duration {
+  "Commission 1 of 5" => 50ms
+  "Commission 2 of 5" => 45ms
+  "Commission 3 of 5" => 40ms
+  "Commission 4 of 5" => 35ms
+  else                => 30ms
+}
+
+// Waits until a press that was just made has given this many touches. The first comes after 200 ms.
+pub fn hold_for(tab: BrowserTab, touches: Int) {
+  pace = pace_under(tab.texts(css(".progress"))[0])
+  wait(200ms + pace * touches - pace / 2)
 }
 
 // Paints one feature for each number, with that many touches.
-pub fn paint(tab: BrowserTab, strokes: [Int], pace: Duration = 50ms) {
+pub fn paint(tab: BrowserTab, strokes: [Int]) {
   for touches in strokes {
     tab.key_down("space")
-    wait(time_for(touches, pace: pace))
+    hold_for(tab, touches)
     tab.key_up("space")
   }
 }
@@ -53,8 +63,8 @@ pub fn go_on(tab: BrowserTab) {
 }
 
 // Paints a whole portrait, and goes on as far as the wedding.
-pub fn deliver(tab: BrowserTab, strokes: [Int], pace: Duration = 50ms) {
-  paint(tab, strokes, pace: pace)
+pub fn deliver(tab: BrowserTab, strokes: [Int]) {
+  paint(tab, strokes)
   go_on(tab)
   go_on(tab)
 }
@@ -66,6 +76,14 @@ pub fn leave_wedding(tab: BrowserTab) {
 }
 
 pub fn each_feature(touches: Int) -> List<Int> { List.filled(6, touches) }
+
+// Sends this many true likenesses, from a studio to a later one, or else to the gallery.
+pub fn tap_through(tab: BrowserTab, commissions: Int) {
+  for _ in 0..commissions {
+    deliver(tab, each_feature(0))
+    leave_wedding(tab)
+  }
+}
 
 // With these touches, the purse is 175.
 pub fn reach_second_dock(
@@ -90,14 +108,6 @@ pub fn paint_two_features() -> BrowserTab {
   tab = begin()
   paint(tab, [10, 20])
   tab
-}
-
-// Plays from the first studio to the gallery.
-pub fn play_honestly(tab: BrowserTab) {
-  for _ in 0..5 {
-    deliver(tab, each_feature(0))
-    leave_wedding(tab)
-  }
 }
 
 // Checks what the welcome screen says, and presses its button.

@@ -1,7 +1,7 @@
 import test_tabs { BrowserTab, css, open_blank_tab, open_tab, wait }
 import ./playing {
-  begin, bribe, brush_button, carry_on, deliver, each_feature, expect_at_easel, gains, go_on,
-  leave_wedding, paint, paint_two_features, play_honestly, reach_second_dock,
+  begin, bribe, brush_button, carry_on, deliver, each_feature, expect_at_easel, gains, go_on, paint,
+  paint_two_features, reach_second_dock, tap_through,
 }
 
 with test_tabs
@@ -77,14 +77,14 @@ test "a choice at the dock is cleared, but a bribe is kept and paid once" {
   expect first.count(css(".choice[aria-pressed='true']")) == 0
   expect first.texts(button) == ["Let them all sail"] and first.texts(purse) == ["Purse: 175"]
   bribe(first, "cook")
-  paint(first, [40], pace: 45ms)
+  paint(first, [40])
   first.close()
 
   tab = open_tab("/")
   carry_on(tab, 2, 95)
   expect tab.is_visible("The cook stays ashore.") and tab.is_visible("Fee: 105 crowns")
   expect tab.texts(names) == ["Infanta Isaura", "The cousin", "The captain"]
-  deliver(tab, [0, 0, 0, 0, 40], pace: 45ms)
+  deliver(tab, [0, 0, 0, 0, 40])
   expect tab.texts(purse) == ["Purse: 280"]
   expect tab.is_visible("Money well spent: the cook would have been wed.")
 }
@@ -166,7 +166,7 @@ test "reloads on every screen change no fee, and the season is kept only until i
   purses = [0, 175, 600, 1225, 2050, 3075]
   for index in 0..5 {
     if index > 0 { reload_and_go_on(tab, index + 1, purses[index]) }
-    paint(tab, each_feature(25), pace: 50ms - 5ms * index)
+    paint(tab, each_feature(25))
     reload_and_go_on(tab, index + 1, purses[index])
     go_on(tab)
     reload_and_go_on(tab, index + 1, purses[index + 1])
@@ -184,7 +184,7 @@ test "reloads on every screen change no fee, and the season is kept only until i
 test "a season that's begun in the gallery is kept at once" {
   set_time_limit(120s)
   tab = begin()
-  play_honestly(tab)
+  tap_through(tab, 5)
   tab.click("Paint a new season")
   wait(1s)
   shown = tab.screen()
@@ -212,7 +212,7 @@ test "if what's kept can't be read, the game starts afresh" {
   expect_nothing_kept(tab)
   expect tab.is_visible("Your best purse is 3,075 crowns.")
   go_on(tab)
-  play_honestly(tab)
+  tap_through(tab, 5)
   expect tab.texts(css("dd"))[0] == "125"
 }
 
@@ -238,7 +238,7 @@ test "nor does it complain of the sound or the best purse" {
   go_on(tab)
   tab.click("Sound")
   notice = "Your changes couldn't be saved on this device."
-  always(() => not tab.has_text(css("body"), notice), () => play_honestly(tab))
+  always(() => not tab.has_text(css("body"), notice), () => tap_through(tab, 5))
   expect tab.attribute("Sound", "aria-pressed") == "false" and tab.texts(css("dd"))[0] == "125"
 }
 

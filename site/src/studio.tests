@@ -1,5 +1,5 @@
 import test_tabs { css, open_blank_tab, wait }
-import ./playing { begin, brush_button, gains, go_on, paint, time_for }
+import ./playing { begin, brush_button, gains, go_on, hold_for, paint }
 
 with test_tabs
 
@@ -23,7 +23,7 @@ test "holding the button raises the fee, and letting go moves on for good" {
   tab = begin()
   tab.hover("Hold to flatter the brow")
   tab.pointer_down()
-  wait(time_for(12))
+  hold_for(tab, 12)
   expect tab.texts(brush_button) == ["Let go to keep the brow"]
   expect tab.is_visible("Fee: 37 crowns")
   tab.pointer_up()
@@ -62,7 +62,7 @@ test "a stroke ends even if the pointer has slid off the button" {
   tab = begin()
   tab.hover(brush_button)
   tab.pointer_down()
-  wait(time_for(3))
+  hold_for(tab, 3)
   tab.hover(css(".letter"))
   tab.pointer_up()
   wait(1s)
@@ -72,7 +72,7 @@ test "a stroke ends even if the pointer has slid off the button" {
 test "a key and the pointer at once make one stroke" {
   tab = begin()
   tab.key_down("space")
-  wait(time_for(2))
+  hold_for(tab, 2)
   tab.click(brush_button)
   tab.press("a")
   wait(150ms)
@@ -83,7 +83,7 @@ test "a key and the pointer at once make one stroke" {
 test "leaving the page ends the stroke, and the late release does nothing" {
   tab = begin()
   tab.key_down("space")
-  wait(time_for(4))
+  hold_for(tab, 4)
   tab.hide()
   wait(5s)
   tab.show()
@@ -99,7 +99,7 @@ test "an interrupted touch ends the stroke" {
   tab.visit("/?season=1")
   go_on(tab)
   tab.finger_down(brush_button, 10.0, 10.0)
-  wait(time_for(6))
+  hold_for(tab, 6)
   tab.cancel_touch()
   wait(1s)
   expect gains(tab) == ["+6", "+0"]
@@ -119,7 +119,7 @@ test "the ruler pins whoever differs in the current feature, and shows the strok
   expect tab.count(css(".pin[style*='left: 17%']", text: "cook")) == 1
   paint(tab, [0, 0, 0, 0, 0])
   tab.key_down("space")
-  wait(time_for(20))
+  hold_for(tab, 20)
   for (name, position, row) in [("sitter", 39, 0), ("cousin", 70, 0), ("cook", 73, 1)] {
     expect tab.count(css(".pin[style*='left: {position}%'][style*='--row: {row}']", text: name))
       == 1
@@ -131,7 +131,7 @@ test "the ruler pins whoever differs in the current feature, and shows the strok
 test "a stroke runs to the right even on a feature that the suitor wants smaller" {
   tab = begin()
   tab.key_down("space")
-  wait(time_for(12))
+  hold_for(tab, 12)
   expect tab.count(css(".stroke[style*='left: 41%'][style*='width: 12%']")) == 1
 }
 
@@ -141,7 +141,7 @@ test "the apprentice's first advice stays until the first feature is fixed" {
   advice = "See who else is sailing before you start, Master."
   expect tab.texts(whisper) == [advice]
   tab.key_down("space")
-  wait(time_for(5))
+  hold_for(tab, 5)
   expect gains(tab) == ["+5"] and tab.texts(whisper) == [advice]
   tab.key_up("space")
   expect tab.texts(whisper) == ["Anyone would still know Lord Barnaby."]
@@ -155,7 +155,7 @@ test "the apprentice judges each stroke, but only once it's too late" {
   paint(tab, [0, 0, 0])
   expect tab.texts(whisper) == ["Anyone would still know Prince Fenwick."]
   tab.key_down("space")
-  wait(time_for(41))
+  hold_for(tab, 41)
   expect tab.texts(whisper) == ["Anyone would still know Prince Fenwick."]
   tab.key_up("space")
   expect tab.texts(whisper) == ["Master, that’s the cousin! Is there a ▽ left to save us?"]

@@ -58,11 +58,7 @@ fn Model.stroke(edit self, at: Int, touches: Int, taps: Int) {
   for count in [touches] + List.filled(taps, 0) {
     if season.commission().portrait.is_finished() { break }
     tab = @pages[at].tab
-    if count > 0 {
-      paint(tab, [count], pace: 50ms - 5ms * season.index)
-    } else {
-      tab.press("space")
-    }
+    if count > 0 { paint(tab, [count]) } else { tab.press("space") }
 
     for _ in 0..count { season.touch() }
     season.move_on()
