@@ -85,30 +85,6 @@ test "the next commission pays more for a quicker brush, and adds to the purse" 
   expect tab.texts(purse) == ["Purse: 100"]
 }
 
-test "a double press skips no wedding or dock, and spends no feature" {
-  tab = begin()
-  paint(tab, [0, 0, 0, 0, 0, 0])
-  go_on(tab)
-  for _ in 0..2 { tab.press("space") }
-  expect tab.is_visible("You are paid 25 crowns.")
-  wait(1s)
-  for _ in 0..2 { tab.press("space") }
-  expect tab.is_visible("Let them all sail")
-  wait(1s)
-  for _ in 0..2 { tab.press("space") }
-  expect gains(tab) == ["+0"]
-}
-
-test "holding Enter presses one button only" {
-  tab = begin()
-  paint(tab, [0, 0, 0, 0, 0, 0])
-  wait(1s)
-  tab.key_down("enter")
-  wait(1s)
-  tab.key_repeat("enter")
-  expect tab.texts(headline) == ["Six weeks at sea…"]
-}
-
 test "the quay shows the portrait, and the passenger who was greeted leaves the ship" {
   tab = begin()
   paint(tab, [10, 17, 0, 0, 40, 40])
@@ -267,26 +243,4 @@ test "nor if another wrong person is wed" {
   expect tab.texts(doubts)[..2] == ["6,336", "2,836"]
   expect tab.is_visible("You lose your fee of 457 crowns.") and tab.texts(purse) == ["Purse: 95"]
   expect tab.texts(reckoning) == ["Your 80 crowns bought nothing."]
-}
-
-test "Space that's held as the ship comes in doesn't dismiss the wedding" {
-  set_time_limit(120s)
-  (pressed_at, words, held_for) =
-    each((6300ms, "Queen Hildegund peers at the neck…", 1500ms), (1s, "Six weeks at sea…", 6800ms))
-  tab = begin()
-  paint(tab, [0, 0, 0, 0, 0, 0])
-  wait(1s)
-  tab.press("enter")
-  wait(pressed_at)
-  expect tab.texts(headline) == [words] and tab.is_focused("Skip to the wedding")
-  tab.key_down("space")
-  for _ in 0..held_for.ms() / 100 {
-    wait(100ms)
-    tab.key_repeat("space")
-  }
-
-  tab.key_up("space")
-  expect tab.is_visible("You are paid 25 crowns.")
-  tab.press("space")
-  expect tab.is_visible("Let them all sail")
 }

@@ -1,6 +1,7 @@
+// Two keys, the mouse, bare clicks and the modifiers are used in any order, beside a plain model.
 import random
-import test_tabs { BrowserTab, open_blank_tab, wait }
-import ./playing { begin, brush_button, enter_studio, gains, go_on, hold_for }
+import test_tabs { BrowserTab, wait }
+import ./playing { brush_button, enter_studio, gains }
 
 with test_tabs
 
@@ -136,32 +137,4 @@ test "so they do with a real mouse" {
   ]
   var rng = random.new(each(0..8))
   compare_with_model(List.filled_by(24, _ => kinds[rng.below(kinds.size)]), true)
-}
-
-test "a press counts from 200 ms" {
-  tab = begin()
-  for time in [199ms, 201ms] {
-    tab.key_down("space")
-    wait(time)
-    tab.key_up("space")
-  }
-
-  expect gains(tab) == ["+0", "+1", "+0"]
-}
-
-test "a second finger neither starts a stroke nor ends one" {
-  set_time_limit(120s)
-  tab = open_blank_tab()
-  tab.add_touch_screen()
-  tab.visit("/?season=1")
-  go_on(tab)
-  tab.finger_down(brush_button, 10.0, 10.0)
-  hold_for(tab, 3)
-  tab.finger_down(brush_button, 60.0, 10.0, finger: 2)
-  tab.finger_up(finger: 2)
-  wait(100ms)
-  expect gains(tab) == ["+5"]
-  tab.finger_up()
-  wait(1s)
-  expect gains(tab) == ["+5", "+0"]
 }

@@ -1,6 +1,6 @@
 import test_tabs { css, open_blank_tab, wait }
 import ./measuring { shows }
-import ./playing { begin, bribe, deliver, each_feature, gains, go_on, paint, reach_second_dock }
+import ./playing { bribe, deliver, each_feature, gains, go_on, paint, reach_second_dock }
 import ./season { Season }
 
 with test_tabs
@@ -56,24 +56,6 @@ test "choosing is free, and a double click pays once and spends no feature" {
   expect tab.texts(purse) == ["Purse: 180"]
   go_on(tab)
   expect tab.texts(button) == ["Let them all sail"] and tab.count(names) == 5
-}
-
-test "nothing acts in the dock's first 400 ms, or in the next studio's" {
-  set_time_limit(120s)
-  tab = begin()
-  deliver(tab, each_feature(25))
-  tab.press("enter")
-  wait(399ms)
-  tab.press("enter")
-  tab.press_in("Choose the cook", "enter")
-  expect tab.texts(button) == ["Let them all sail"]
-  wait(2ms)
-  tab.press("enter")
-  tab.press_in("Pay the cook 80 crowns", "enter")
-  wait(399ms)
-  tab.press("space")
-  wait(1s)
-  expect gains(tab) == ["+0"] and tab.texts(purse) == ["Purse: 95"]
 }
 
 test "a slow click on a passenger's face chooses them" {

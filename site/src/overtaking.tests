@@ -1,8 +1,5 @@
 import test_tabs { BrowserTab, css, open_blank_tab, open_tab, wait }
-import ./playing {
-  begin, bribe, brush_button, carry_on, deliver, each_feature, expect_at_easel, go_on,
-  leave_wedding, paint, paint_two_features, reach_second_dock, tap_through,
-}
+import ./playing { begin, bribe, brush_button, carry_on, deliver, each_feature, expect_at_easel, go_on, leave_wedding, paint, paint_two_features, reach_second_dock, tap_through }
 
 with test_tabs
 

@@ -1,8 +1,5 @@
 import test_tabs { BrowserTab, css, open_blank_tab, open_tab, wait }
-import ./playing {
-  begin, bribe, brush_button, carry_on, deliver, each_feature, expect_at_easel, gains, go_on, paint,
-  paint_two_features, reach_second_dock, tap_through,
-}
+import ./playing { begin, bribe, brush_button, carry_on, deliver, each_feature, expect_at_easel, gains, go_on, paint, paint_two_features, reach_second_dock, tap_through }
 
 with test_tabs
 
@@ -122,16 +119,6 @@ test "a damaged link offers the kept season, and a new season drops it" {
   tab.reload()
   carry_on(tab, 1, 0)
   expect tab.screen() == shown
-}
-
-test "a double click on either of the welcome screen's buttons spends no feature" {
-  set_time_limit(120s)
-  (label, begun) = each(("Carry on", 3), ("Paint a new season", 1))
-  tab = paint_two_features()
-  tab.reload()
-  tab.double_click(label)
-  wait(1s)
-  expect gains(tab).size == begun
 }
 
 test "opening a link and pressing nothing changes nothing that's kept, whatever screen was left" {

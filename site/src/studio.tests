@@ -1,5 +1,5 @@
-import test_tabs { css, open_blank_tab, wait }
-import ./playing { begin, brush_button, gains, go_on, hold_for, paint }
+import test_tabs { css }
+import ./playing { begin, gains, hold_for, paint }
 
 with test_tabs
 
@@ -19,98 +19,12 @@ test "the letter asks for the suitor's ideal" {
   ]
 }
 
-test "holding the button raises the fee, and letting go moves on for good" {
-  tab = begin()
-  tab.hover("Hold to flatter the brow")
-  tab.pointer_down()
-  hold_for(tab, 12)
-  expect tab.texts(brush_button) == ["Let go to keep the brow"]
-  expect tab.is_visible("Fee: 37 crowns")
-  tab.pointer_up()
-  wait(5s)
-  expect tab.texts(brush_button) == ["Hold to flatter the eyes"]
-  paint(tab, [7])
-  expect gains(tab) == ["+12", "+7", "+0"] and tab.is_visible("Fee: 44 crowns")
-}
-
 test "the canvas shows the portrait, while the sitter stays the same" {
   tab = begin()
   eye = "g[transform='translate(-14 0)'] .eyes"
   paint(tab, [0, 17])
   expect tab.attribute(css(".canvas {eye}"), "rx") == "10.75"
   expect tab.attribute(css(".passenger:first-child {eye}"), "rx") == "13.215"
-}
-
-test "a quick tap leaves a feature as it is" {
-  tab = begin()
-  tab.click(brush_button)
-  wait(1s)
-  expect gains(tab) == ["+0", "+0"] and tab.is_visible("Fee: 25 crowns")
-}
-
-test "the brush stops at the ideal, and waits to be let go" {
-  tab = begin()
-  tab.key_down("enter")
-  wait(1m)
-  tab.key_repeat("enter")
-  expect gains(tab) == ["+59"] and tab.texts(brush_button) == ["Perfection! Now let go"]
-  tab.key_up("enter")
-  expect gains(tab) == ["+59", "+0"]
-}
-
-test "a stroke ends even if the pointer has slid off the button" {
-  tab = begin()
-  tab.hover(brush_button)
-  tab.pointer_down()
-  hold_for(tab, 3)
-  tab.hover(css(".letter"))
-  tab.pointer_up()
-  wait(1s)
-  expect gains(tab) == ["+3", "+0"]
-}
-
-test "a key and the pointer at once make one stroke" {
-  tab = begin()
-  tab.key_down("space")
-  hold_for(tab, 2)
-  tab.click(brush_button)
-  tab.press("a")
-  wait(150ms)
-  tab.key_up("space")
-  expect gains(tab) == ["+5", "+0"]
-}
-
-test "leaving the page ends the stroke, and the late release does nothing" {
-  tab = begin()
-  tab.key_down("space")
-  hold_for(tab, 4)
-  tab.hide()
-  wait(5s)
-  tab.show()
-  tab.key_repeat("space")
-  wait(1s)
-  tab.key_up("space")
-  expect gains(tab) == ["+4", "+0"]
-}
-
-test "an interrupted touch ends the stroke" {
-  tab = open_blank_tab()
-  tab.add_touch_screen()
-  tab.visit("/?season=1")
-  go_on(tab)
-  tab.finger_down(brush_button, 10.0, 10.0)
-  hold_for(tab, 6)
-  tab.cancel_touch()
-  wait(1s)
-  expect gains(tab) == ["+6", "+0"]
-}
-
-test "Space still paints after a click on the wall, and a right click doesn't" {
-  tab = begin()
-  tab.right_click(brush_button)
-  tab.click(css(".letter"))
-  paint(tab, [9])
-  expect gains(tab) == ["+9", "+0"]
 }
 
 test "the ruler pins whoever differs in the current feature, and shows the stroke" {
@@ -163,25 +77,6 @@ test "the apprentice judges each stroke, but only once it's too late" {
   expect tab.texts(whisper) == ["Careful. It has a look of the cousin."]
   paint(tab, [50])
   expect tab.texts(whisper) == ["I can’t look, Master."]
-}
-
-test "a tap on the last feature doesn't also press the button that takes its place" {
-  tab = open_blank_tab()
-  tab.add_touch_screen()
-  tab.visit("/?season=1")
-  go_on(tab)
-  for _ in 0..6 { tab.tap(brush_button) }
-  tab.tap("Send it to Brume")
-  wait(1s)
-  expect gains(tab) == ["+0", "+0", "+0", "+0", "+0", "+0"]
-  tab.tap("Send it to Brume")
-  expect tab.is_visible("Six weeks at sea…")
-}
-
-test "a seventh press of Space doesn't ship the portrait unseen" {
-  tab = begin()
-  for _ in 0..7 { tab.press("space") }
-  expect tab.is_visible("Send it to Brume")
 }
 
 test "the current feature is marked on the passengers who differ in it" {

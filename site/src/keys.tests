@@ -1,3 +1,4 @@
+// Keys that are held over from the last screen. Space, Enter and Tab are each tried on every kind.
 import test_tabs { BrowserTab, css, open_tab, wait }
 import ./playing { begin, brush_button, deliver, each_feature, paint, tap_through }
 
@@ -54,5 +55,50 @@ test "a key that goes down on this screen still presses its button after it has 
   tab.key_down("space")
   for _ in 0..3 { tab.key_repeat("space") }
   tab.key_up("space")
+  expect tab.is_visible("Let them all sail")
+}
+
+test "a key that was already down on the last screen does nothing" {
+  tab = open_tab("/?season=1")
+  tab.key_down("enter")
+  for _ in 0..10 {
+    wait(100ms)
+    tab.key_repeat("enter")
+  }
+
+  tab.key_up("enter")
+  wait(1s)
+  expect tab.texts(css(".plaque, #brush")) == ["Fee: 25 crowns", "Hold to flatter the brow"]
+}
+
+test "holding Enter presses one button only" {
+  tab = begin()
+  paint(tab, [0, 0, 0, 0, 0, 0])
+  wait(1s)
+  tab.key_down("enter")
+  wait(1s)
+  tab.key_repeat("enter")
+  expect tab.texts(css(".verdict h2")) == ["Six weeks at sea…"]
+}
+
+test "Space that's held as the ship comes in doesn't dismiss the wedding" {
+  set_time_limit(120s)
+  (pressed_at, words, held_for) =
+    each((6300ms, "Queen Hildegund peers at the neck…", 1500ms), (1s, "Six weeks at sea…", 6800ms))
+  tab = begin()
+  paint(tab, [0, 0, 0, 0, 0, 0])
+  wait(1s)
+  tab.press("enter")
+  wait(pressed_at)
+  expect tab.texts(css(".verdict h2")) == [words] and tab.is_focused("Skip to the wedding")
+  tab.key_down("space")
+  for _ in 0..held_for.ms() / 100 {
+    wait(100ms)
+    tab.key_repeat("space")
+  }
+
+  tab.key_up("space")
+  expect tab.is_visible("You are paid 25 crowns.")
+  tab.press("space")
   expect tab.is_visible("Let them all sail")
 }
