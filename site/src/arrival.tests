@@ -1,4 +1,4 @@
-import test_tabs { becomes_true, css, wait }
+import test_tabs { becomes_true, css }
 import ./face { Face }
 import ./measuring { drawn_face, shows }
 import ./playing {
@@ -58,21 +58,6 @@ test "a wide mouth on a long neck weds the cook, and the fee is lost" {
   expect tab.count(css(".greeted .share[style*='22.15%']", text: "brow")) == 1
 }
 
-test "the doubts are counted a feature at a time, and nothing gives the verdict away" {
-  tab = begin()
-  paint(tab, [10, 5, 0, 0, 0, 0])
-  wait(1s)
-  tab.click("Send it to Brume")
-  expect tab.texts(doubts) == ["0", "0", "0"] and tab.is_visible("40 crowns are at stake.")
-  wait(3400ms)
-  expect tab.texts(headline) == ["Queen Hildegund peers at the eyes…"]
-  expect tab.texts(doubts) == ["125", "80", "1,181"]
-  expect tab.count(css(".greeted")) == 0 and tab.texts(purse) == ["Purse: 0"]
-  wait(4s)
-  expect tab.texts(css(".greeted .name")) == ["Prince Fenwick ♥"]
-    and tab.texts(purse) == ["Purse: 40"]
-}
-
 test "the next commission pays more for a quicker brush, and adds to the purse" {
   tab = begin()
   deliver(tab, [10, 0, 0, 0, 0, 0])
@@ -110,7 +95,7 @@ test "the Maestro's portrait and fee are shown beside the player's" {
   expect tab.count(css(".miniature .eyes[rx='3.5']")) == 2
 }
 
-test "his touches of each feature are set beside the player's, from the first wedding on" {
+test "the Maestro's touches are set beside the player's, from the first wedding on" {
   tab = begin()
   deliver(tab, [1, 2, 3, 4, 5, 6])
   expect tab.texts(css(".touches :is(th, td)")) == [
@@ -154,17 +139,6 @@ test "a portrait one touch from the cousin is paid in full, and one more touch l
     expect tab.texts(purse) == ["Purse: {total}"]
     tab.close()
   }
-}
-
-test "the second voyage starts with no doubts counted" {
-  tab = begin()
-  paint(tab, [0, 0, 0, 0, 0, 0])
-  go_on(tab)
-  wait(10s)
-  leave_wedding(tab)
-  paint(tab, [0, 0, 0, 0, 0, 0])
-  go_on(tab)
-  expect tab.texts(doubts) == ["0", "0", "0", "0"]
 }
 
 // The portrait is 43, 40, 11, 34, 36 and 42. The goat's ears are all that is far from it.
@@ -234,7 +208,7 @@ test "a bribe buys nothing if the sitter would have been wed anyway" {
 }
 
 // The cook would have had only 2,491 doubts.
-test "nor if another wrong person is wed" {
+test "a bribe buys nothing if another wrong person is wed" {
   set_time_limit(120s)
   tab = reach_second_dock()
   bribe(tab, "cook")

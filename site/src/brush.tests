@@ -175,7 +175,7 @@ test "an early press that's let go before 600 ms spends no feature" {
   expect_at_rest(tab, 25, "brow")
 }
 
-test "nor does one during which the page is left" {
+test "an early press spends no feature if the page is left while it waits" {
   tab = enter_studio()
   tab.key_down("space")
   wait(each(100ms, 550ms))
@@ -186,7 +186,7 @@ test "nor does one during which the page is left" {
   expect_at_rest(tab, 25, "brow")
 }
 
-test "an early hold counts in a later commission too" {
+test "a hold that begins in a later studio's first 400 ms paints" {
   tab = begin()
   deliver(tab, [0, 0, 0, 0, 0, 0])
   go_on(tab)

@@ -129,7 +129,7 @@ test "keys, the mouse and bare clicks, in any order, paint what a plain model do
   compare_with_model(steps, false)
 }
 
-test "so they do with a real mouse" {
+test "keys, a real mouse and bare clicks, in any order, paint what a plain model does" {
   set_time_limit(120s)
   kinds: List<Step> = [
     :toggle(:space), :toggle(:enter), :toggle(:mouse), :toggle(:software),

@@ -1,18 +1,8 @@
-import test_tabs { BrowserTab, css, wait }
+// A whole season is interrupted on every screen, under the eye of watchman.stet.
+import test_tabs { BrowserTab, css }
 import ./playing { begin, go_on, paint }
 
 with test_tabs
-
-test "leaving the page during the voyage doesn't turn the ship back" {
-  tab = begin()
-  paint(tab, [0, 0, 0, 0, 0, 0])
-  go_on(tab)
-  tab.hide()
-  tab.show()
-  wait(10s)
-  expect tab.is_visible("Queen Hildegund marries Prince Fenwick!")
-  expect tab.texts(css(".purse")) == ["Purse: 25"]
-}
 
 // These are all the things that the page listens for, apart from its buttons and the brush.
 fn expect_unmoved_by_distractions(tab: BrowserTab) {

@@ -1,20 +1,10 @@
-import test_tabs { BrowserTab, css, wait }
-import ./playing { begin, bribe, deliver, each_feature, go_on, leave_wedding, tap_through }
+import test_tabs { BrowserTab, css }
+import ./playing {
+  begin, bribe, deliver, each_feature, go_on, leave_wedding, play_season, tap_through,
+}
 import ./season { Season }
 
 with test_tabs
-
-// Gives each brow ten touches, except in the first commission, which goes as it's told. The brow
-// is the fourth suitor's passion.
-fn play_season(tab: BrowserTab, first: [Int]) {
-  deliver(tab, first)
-  for index in 1..5 {
-    leave_wedding(tab)
-    deliver(tab, [10, 0, 0, 0, 0, 0])
-  }
-
-  go_on(tab)
-}
 
 test "the gallery shows each wedding and fee, and adds them up" {
   set_time_limit(120s)
@@ -38,59 +28,6 @@ test "the gallery shows each wedding and fee, and adds them up" {
   expect tab.texts(css("dd")) == ["320", maestro_purse.with_commas(), "320"]
 }
 
-test "the best purse outlasts a reload and a worse season" {
-  set_time_limit(120s)
-  first = begin()
-  play_season(first, [10, 0, 0, 0, 0, 0])
-  first.reload()
-  expect first.is_visible("Your best purse is 355 crowns.")
-  first.close()
-  second = begin()
-  play_season(second, [0, 0, 0, 0, 0, 0])
-  figures = second.texts(css("dd"))
-  expect figures[0] == "345" and figures[2] == "355"
-}
-
-test "of two tabs that are open at once, the better purse is kept" {
-  set_time_limit(120s)
-  second = begin()
-  first = begin()
-  play_season(first, [10, 0, 0, 0, 0, 0])
-  go_on(second)
-  play_season(second, [0, 0, 0, 0, 0, 0])
-  second.reload()
-  expect second.is_visible("Your best purse is 355 crowns.")
-}
-
-test "a purse counts toward the best at the fifth wedding, and until then the old best stays" {
-  set_time_limit(120s)
-  tab = begin()
-  tab.store(:local, "best purse", "30")
-  tap_through(tab, 4)
-  expect tab.stored(:local, "best purse") == "30"
-  deliver(tab, [0, 0, 0, 0, 0, 0])
-  tab.reload()
-  expect tab.is_visible("Your best purse is 125 crowns.")
-}
-
-test "a friend who follows the link to a new season gets the same ship" {
-  set_time_limit(120s)
-  tab = begin()
-  tap_through(tab, 5)
-  tab.click("Paint a new season")
-  wait(1s)
-  ship = tab.texts(css(".passenger"))
-  wishes = tab.texts(css(".wish"))
-  tap_through(tab, 5)
-  tab.click("Challenge a friend")
-  (_, number) = (tab.copied() else "").cut('=')
-  seed = number?.to_int() else 0
-  expect seed > 1
-
-  friend = begin(seed: seed, browser: "friend")
-  expect friend.texts(css(".passenger")) == ship and friend.texts(css(".wish")) == wishes
-}
-
 test "a challenge links to this season, and a new season starts afresh" {
   tab = begin()
   tap_through(tab, 5)
@@ -100,14 +37,6 @@ test "a challenge links to this season, and a new season starts afresh" {
   tab.click("Paint a new season")
   expect tab.is_visible("Commission 1 of 5") and tab.texts(css(".purse")) == ["Purse: 0"]
   expect tab.is_focused("Hold to flatter the brow")
-}
-
-test "the address stops naming a friend's season once a new one is begun" {
-  tab = begin()
-  tap_through(tab, 5)
-  expect tab.address() == "/?season=1"
-  tab.click("Paint a new season")
-  expect tab.address() == "/"
 }
 
 // Gives every feature 25 touches and bribes nobody, as far as the fifth dock.

@@ -1,8 +1,30 @@
 import test_tabs { BrowserTab, css }
 import ./measuring { expect_in_sight }
-import ./playing { begin, brush_button, deliver, leave_wedding, paint }
+import ./playing { begin, brush_button, deliver, hold_for, leave_wedding, paint }
 
 with test_tabs
+
+test "the ruler pins whoever differs in the current feature, and shows the stroke" {
+  tab = begin()
+  expect tab.texts(css(".pin")) == ["sitter", "cook"]
+  expect tab.count(css(".pin[style*='left: 17%']", text: "cook")) == 1
+  paint(tab, [0, 0, 0, 0, 0])
+  tab.key_down("space")
+  hold_for(tab, 20)
+  for (name, position, row) in [("sitter", 39, 0), ("cousin", 70, 0), ("cook", 73, 1)] {
+    expect tab.count(css(".pin[style*='left: {position}%'][style*='--row: {row}']", text: name))
+      == 1
+  }
+
+  expect tab.count(css(".stroke[style*='left: 39%'][style*='width: 20%']")) == 1
+}
+
+test "a stroke runs to the right even on a feature that the suitor wants smaller" {
+  tab = begin()
+  tab.key_down("space")
+  hold_for(tab, 12)
+  expect tab.count(css(".stroke[style*='left: 41%'][style*='width: 12%']")) == 1
+}
 
 fn expect_legible_pins(tab: BrowserTab) {
   names = tab.bounding_boxes(css(".pin span"))

@@ -58,7 +58,7 @@ test "a key that goes down on this screen still presses its button after it has 
   expect tab.is_visible("Let them all sail")
 }
 
-test "a key that was already down on the last screen does nothing" {
+test "Enter that's held from the welcome screen starts no stroke" {
   tab = open_tab("/?season=1")
   tab.key_down("enter")
   for _ in 0..10 {

@@ -3,6 +3,13 @@ import ./playing { begin, gains, paint, tap_through }
 
 with test_tabs
 
+test "the letter asks for the suitor's ideal" {
+  expect begin().texts(css(".wish")) == [
+    "A brow untroubled by thought", "Eyes like currants in a bun", "A nose that arrives first",
+    "Ears too small for gossip", "A mouth to fit a whole pie", "A neck to see over hedges",
+  ]
+}
+
 const marked_wish = css(".letter li:has(.star) .wish")
 
 test "the letter marks the passion, and gives its rate and its tripled gains" {

@@ -75,7 +75,7 @@ test "season 1 has the commissions that it has always had" {
     """
 }
 
-test "so do the first thousand seasons, and a thousand more that end with the last" {
+test "2,000 seasons, from the first to the last, have the commissions that they've always had" {
   expect fingerprint(1, 1) == "2c5fce417f55150d4ceeab5c71adbcf0246487705b4405f7431d2bd85c59f374"
   expect fingerprint(999, 1000)
     == "c70537a2b73f912da12f9b12a525b6245f54f6dc4e7bf78140e2d05679ae2b58"

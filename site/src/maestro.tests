@@ -3,7 +3,7 @@ import ./casting
 import ./season { Season }
 import ./ship { Passenger, Role }
 
-test "he goes all the way where it's safe, and stops short of the cook" {
+test "the Maestro goes all the way where it's safe, and stops short of the cook" {
   plain = Face.uniform(50)
   var ship = Ship(plain)
   _ = ship.board(Passenger { role: :cook, face: Face { ..plain, nose: 90 } })
@@ -11,14 +11,14 @@ test "he goes all the way where it's safe, and stops short of the cook" {
   expect work.portrait.face == Face { ..Face.uniform(100), nose: 70 }
 }
 
-test "he always finishes a portrait that is well worth beating" (seed: u32) {
+test "the Maestro always finishes a portrait that is well worth beating" (seed: u32) {
   var rng = random.new(seed)
   work = paint(casting.cast(edit rng, [:cousin, :cook, :captain, :jester, :goat], 1))
   expect work.portrait.is_finished() and work.portrait.flattery() >= 120
 }
 
 // The cook is wed once the nose and the ears have had more than 50 touches between them.
-test "he spends his touches on the passion" {
+test "the Maestro spends his touches on the passion" {
   plain = Face.uniform(50)
   var ship = Ship(plain)
   _ = ship.board(Passenger { role: :cook, face: Face { ..plain, nose: 100, ears: 100 } })
@@ -29,7 +29,7 @@ test "he spends his touches on the passion" {
 
 // The cook holds the nose to 40 touches, and his price is worth 40 more. The cousin's is worth more
 // than the 25 touches that she costs the ears.
-test "he bribes only if that leaves him strictly better off" {
+test "the Maestro bribes only if that leaves him strictly better off" {
   (room, is_worth_it) = each((80, false), (81, true))
   sitter = Face { ..Face.uniform(50), nose: 100 - room }
   var ship = Ship(sitter)
@@ -39,7 +39,7 @@ test "he bribes only if that leaves him strictly better off" {
   expect work.ashore == if is_worth_it { some(Role.cook) } else { none }
 }
 
-test "in season 1 he pays the captain at the second dock, and the goat at the fifth" {
+test "in season 1 the Maestro pays the captain at the second dock, and the goat at the fifth" {
   expect Season(1).commissions.map(work => paint(work).ashore)
     == [none, some(Role.captain), none, none, some(Role.goat)]
 }

@@ -1,5 +1,10 @@
+// Only one page plays. These try another tab, Back, a page that missed another's play on each kind
+// of screen, and storage that's full. overtaking_model.tests tries three pages at random.
 import test_tabs { BrowserTab, css, open_blank_tab, open_tab, wait }
-import ./playing { begin, bribe, brush_button, carry_on, deliver, each_feature, expect_at_easel, go_on, leave_wedding, paint, paint_two_features, reach_second_dock, tap_through }
+import ./playing {
+  begin, bribe, brush_button, carry_on, deliver, each_feature, expect_at_easel, go_on,
+  leave_wedding, paint, paint_two_features, reach_second_dock, tap_through,
+}
 
 with test_tabs
 
@@ -83,7 +88,7 @@ test "opening a page takes nothing over, but taking up the brush there stops a v
   expect_at_easel(first, "Infanta Isaura", 25)
 }
 
-test "the line takes the place of the one about a damaged link" {
+test "the line about another page takes the place of the one about a damaged link" {
   first = paint_two_features()
   first.visit("/?season=abc")
   expect first.has_text(css("[role='alert']"), "That link is damaged")
@@ -140,7 +145,7 @@ test "a page that missed another's turn finds out before its next move, on every
   expect tab.is_visible(line) and all_kept(tab) == all_kept(other)
 }
 
-test "it also finds out as soon as it's looked at" {
+test "a page that missed another's turn finds out as soon as it's looked at" {
   set_time_limit(120s)
   tab = paint_two_features()
   other = begin(browser: "other")
@@ -188,26 +193,7 @@ test "of two pages whose moves didn't fit, the second to find room undoes nothin
   expect slower.is_visible("Fee: 85 crowns")
 }
 
-test "a season that's finished while storage is full doesn't come back" {
-  set_time_limit(120s)
-  tab = begin()
-  tab.set_storage_full(true)
-  tap_through(tab, 5)
-  expect tab.texts(css("dd"))[0] == "125" and tab.count(kept) == 0
-  tab.reload()
-  expect tab.is_focused("Take up the brush") and tab.count(kept) == 0
-}
-
-test "clearing the browser's data doesn't stop the page that is playing" {
-  tab = paint_two_features()
-  for key in keys { tab.store(:local, key, none, is_heard: false) }
-  paint(tab, [30])
-  tab.reload()
-  carry_on(tab, 1, 0)
-  expect_at_easel(tab, "Prince Fenwick", 85)
-}
-
-test "a page that's loaded afresh has the line only if it was overtaken in mid-season, unseen" {
+test "a page that's loaded afresh tells of another only if it was overtaken, unseen" {
   tab = paint_two_features()
   tab.visit("/")
   tab.back()

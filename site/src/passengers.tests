@@ -1,7 +1,7 @@
 import test_tabs { BrowserTab, css }
 import ./measuring { drawn_face, shows }
 import ./people { People }
-import ./playing { begin, deliver, go_on, leave_wedding, tap_through }
+import ./playing { begin, deliver, go_on, leave_wedding, paint, tap_through }
 import ./season { Season, Seed }
 
 with test_tabs
@@ -61,6 +61,22 @@ fn shortened(full: Str) -> Text {
   kept.join(" ")
 }
 
+test "every passenger is shown beforehand, with how they differ from the sitter" {
+  tab = begin()
+  expect tab.texts(css(".passenger h3")) == ["Prince Fenwick", "The cousin", "The cook"]
+  expect tab.texts(css(".passenger:nth-child(2) .quirk"))
+    == ["▲ smaller ears", "▲ longer neck", "▽ smaller mouth"]
+  expect tab.texts(css(".passenger:nth-child(3) .quirk"))
+    == ["▲ wider mouth", "▲ longer neck", "▽ higher brow"]
+}
+
+test "the current feature is marked on the passengers who differ in it" {
+  tab = begin()
+  expect tab.texts(css(".quirk.current")) == ["▽ higher brow"]
+  paint(tab, [0, 0, 0, 0])
+  expect tab.texts(css(".quirk.current")) == ["▽ smaller mouth", "▲ wider mouth"]
+}
+
 test "every ship's passengers are named and marked before the first stroke" {
   set_time_limit(120s)
   tab = begin()
@@ -70,7 +86,7 @@ test "every ship's passengers are named and marked before the first stroke" {
   }
 }
 
-test "so they are at each dock, where they are drawn with their own faces too" {
+test "at each dock, the passengers are named, marked and drawn with their own faces" {
   set_time_limit(120s)
   tab = begin()
   for index in 1..5 {
@@ -86,7 +102,7 @@ test "so they are at each dock, where they are drawn with their own faces too" {
   }
 }
 
-test "a phone has the same names and marks, in fewer words" {
+test "a phone has every passenger's name and marks, in fewer words" {
   set_time_limit(120s)
   tab = begin()
   tab.resize(360, 720)
@@ -112,7 +128,7 @@ test "the legend warns that a ▲ goes on helping a passenger past their pin, an
 }
 
 // The page deals in JavaScript and the test doesn't, so this also shows that the two agree.
-test "everyone who sails is drawn with their own name and face, in other seasons too" {
+test "everyone who sails is drawn with their own name and face, in four whole seasons" {
   set_time_limit(120s)
   seed: Seed = each(1, 2, 31_415, 999_999)
   tab = begin(seed: seed)

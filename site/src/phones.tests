@@ -1,6 +1,10 @@
+// Small screens, played on as a person would. The scripts in test/ try about 200 sizes of each
+// screen.
 import test_tabs { BrowserTab, css, open_blank_tab }
 import ./measuring { expect_in_sight }
-import ./playing { begin, bribe, carry_on, deliver, each_feature, go_on, paint, reach_second_dock }
+import ./playing {
+  begin, bribe, carry_on, deliver, each_feature, go_on, leave_wedding, paint, reach_second_dock,
+}
 
 with test_tabs
 
@@ -11,6 +15,20 @@ test "on a small phone, the portrait, the ruler and the button are on the screen
     tab.resize(width, height)
     expect_in_sight(tab, [".canvas", ".gauge", "#brush"], width, height)
   }
+}
+
+test "on a phone, a full ship and the button are all on the screen at once" {
+  set_time_limit(120s)
+  tab = begin()
+  tab.resize(360, 720)
+  for _ in 0..3 {
+    deliver(tab, [0, 0, 0, 0, 0, 0])
+    expect not tab.overflows_horizontally(css("html"))
+    leave_wedding(tab)
+  }
+
+  expect tab.count(css(".passenger")) == 6
+  expect_in_sight(tab, [".passenger", "#brush"], 360, 720)
 }
 
 test "a screen with room keeps the legend beside the passengers, and a short one puts it below" {

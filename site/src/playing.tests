@@ -85,6 +85,18 @@ pub fn tap_through(tab: BrowserTab, commissions: Int) {
   }
 }
 
+// Gives each brow ten touches, except in the first commission, which goes as it's told. The brow
+// is the fourth suitor's passion.
+pub fn play_season(tab: BrowserTab, first: [Int]) {
+  deliver(tab, first)
+  for _ in 1..5 {
+    leave_wedding(tab)
+    deliver(tab, [10, 0, 0, 0, 0, 0])
+  }
+
+  go_on(tab)
+}
+
 // With these touches, the purse is 175.
 pub fn reach_second_dock(
   first: [Int] = each_feature(25),
@@ -116,6 +128,10 @@ pub fn carry_on(tab: BrowserTab, commission: Int, crowns: Int) {
     == ["Commission {commission} of 5, with {crowns.with_commas()} crowns."]
   expect tab.is_focused("Carry on")
   go_on(tab)
+}
+
+pub fn expect_nothing_kept(tab: BrowserTab) {
+  expect tab.texts(css("button")) == ["Take up the brush"] and tab.count(css("#kept")) == 0
 }
 
 pub fn expect_at_easel(tab: BrowserTab, sitter: Str, fee: Int) {
