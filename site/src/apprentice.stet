@@ -1,7 +1,7 @@
 // The apprentice gives an opinion after each stroke, which is just too late.
 import ./commission { Commission }
+import ./outlook { Outlook, outlook }
 import ./people { People }
-import ./reading { Outlook, outlook }
 
 pub view Apprentice(commission: Commission, people: People) {
   live opinion = outlook(commission.ship, commission.portrait.dry_face())

@@ -3,7 +3,7 @@ import ./casting { appeal }
 import ./commission { Commission }
 import ./face { Feature }
 import ./people { color }
-import ./reading { pins }
+import ./pins { pins }
 
 pub view Gauge(commission: Commission, feature: Feature) {
   live portrait = commission.portrait

@@ -2,8 +2,8 @@
 import ./commission { Commission }
 import ./face { Feature }
 import ./figure { Bust }
+import ./marks { Quirk, quirks }
 import ./people { People, color }
-import ./reading { Quirk, quirks }
 import ./ship { Passenger }
 import ./words
 

@@ -5,7 +5,7 @@ import ./commission {
   Commission, Rate, follows, has_moved_on, has_same_terms, is_touched_once, is_unbegun,
   worth_of_a_touch,
 }
-import ./reading { is_most_threatened, most_threatened }
+import ./passion { is_most_threatened, most_threatened }
 import ./ship { Role }
 
 pub const commission_count = 5

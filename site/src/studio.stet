@@ -9,7 +9,7 @@ import ./gauge { Gauge }
 import ./letter { Letter }
 import ./painting { Painting }
 import ./passengers { Passengers }
-import ./reading { pin_row_count }
+import ./pins { pin_row_count }
 import ./words
 
 pub view Studio() {

@@ -1,8 +1,8 @@
-// What can be read from the faces aboard, to help the painter judge the risk.
+// The ▲ and ▽ marks on the passengers, which help the painter judge the risk.
 import ./casting { appeal, is_extreme }
 import ./commission { Commission, is_touched_once }
-import ./face { Face, Feature, Level, doubts, top_level }
-import ./ship { Passenger, Role, Ship }
+import ./face { Face, Feature, doubts, top_level }
+import ./ship { Passenger }
 
 // A smaller difference from the sitter than this is hard to see.
 const noticeable = 10
@@ -82,89 +82,4 @@ proof fn one_step_shifts_lead(from: Face, to: Face, face: Face, sitter: Face, fe
   spec gap = face.level(feature) - sitter.level(feature)
   claim if to.level(feature) == from.level(feature) + 1 { shift == -2 * gap }
   claim if to.level(feature) == from.level(feature) - 1 { shift == 2 * gap }
-}
-
-// How many passengers have a ▲ for this feature.
-fn threat_count(commission: Commission, feature: Feature) -> Int {
-  claim if is_extreme(commission.portrait.ideal) {
-    result == count_more_appealing(commission.ship, commission.portrait.ideal, feature)
-  }
-
-  commission.ship.passengers.count(passenger => {
-    quirks(commission, passenger).any(quirk => quirk.feature == feature and quirk.is_threat)
-  })
-}
-
-// The feature with the most ▲ marks. A tie goes to the one that's painted last.
-pub fn most_threatened(commission: Commission) -> Feature {
-  claim if is_extreme(commission.portrait.ideal) {
-    is_most_threatened(result, commission.ship, commission.portrait.ideal)
-  }
-
-  var most = Feature.brow
-  for feature in Feature.all {
-    if threat_count(commission, feature) >= threat_count(commission, most) { most = feature }
-  }
-
-  most
-}
-
-spec fn count_more_appealing(ship: Ship, ideal: Face, feature: Feature) -> Int {
-  ship.passengers.count(
-    it => appeal(it.face, ideal, feature) >= appeal(ship.sitter(), ideal, feature) + 10
-  )
-}
-
-pub spec fn is_most_threatened(feature: Feature, ship: Ship, ideal: Face) -> Bool {
-  every other: Feature {
-    lead = count_more_appealing(ship, ideal, feature) - count_more_appealing(ship, ideal, other)
-    lead > 0 or (lead == 0 and Int(other) <= Int(feature))
-  }
-}
-
-// Where a passenger stands on a feature's scale. Pins that would overlap are in different rows.
-pub data Pin { key role: Role, appeal: Level, row: Int }
-
-// A pin's label covers about this much of the scale.
-const pin_width = 17
-
-// There's a pin for the sitter, and for each passenger who clearly differs in this feature.
-pub fn pins(commission: Commission, feature: Feature) -> List<Pin> {
-  var placed = List<Pin>()
-  for passenger in commission.ship.passengers {
-    differs = quirks(commission, passenger).any(quirk => quirk.feature == feature)
-    if passenger.role != :sitter and not differs { continue }
-    position = appeal(passenger.face, commission.portrait.ideal, feature)
-    var row = 0
-    while placed.any(pin => pin.row == row and (pin.appeal - position).abs() < pin_width) {
-      row += 1
-    }
-
-    placed.push(Pin { role: passenger.role, appeal: position, row })
-  }
-
-  placed
-}
-
-// The most rows of pins that any feature needs.
-pub fn pin_row_count(commission: Commission) -> Int {
-  rows = Feature.all.flat_map(feature => pins(commission, feature).map(pin => pin.row))
-  1 + (rows.max() else panic("the sitter always has a pin"))
-}
-
-// How a picture would be received if it sailed as it is.
-pub type Outlook = safe | near(Role) | mistaken(Role)
-
-// A lead of fewer doubts than this can be lost in about a dozen touches.
-const narrow_lead = 1000
-
-pub fn outlook(ship: Ship, picture: Face) -> Outlook {
-  claim (result is :mistaken(_)) == not ship.recognizes_sitter(picture)
-  claim if result is :mistaken(role) { role == ship.greeted(picture).role }
-
-  greeted = ship.greeted(picture)
-  if greeted.role != :sitter { return :mistaken(greeted.role) }
-  rival = ship.passengers[1..].min_by(other => doubts(picture, other.face)) else return :safe
-  lead = doubts(picture, rival.face) - doubts(picture, ship.sitter())
-  if lead < narrow_lead { :near(rival.role) } else { :safe }
 }
