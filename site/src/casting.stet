@@ -1,6 +1,5 @@
-// Makes up a commission: a sitter, a suitor's taste, and passengers who make flattery a risk.
+// Makes up a sitter, a suitor's taste, and passengers who make flattery a risk.
 import random { Rng }
-import ./commission { Commission, Rate, is_unbegun }
 import ./face { Face, Feature, Level, top_level }
 import ./ship { Passenger, Role, Ship }
 
@@ -15,7 +14,7 @@ spec fn can_sail_together(roles: [Role]) -> Bool {
   }
 }
 
-// These follow the sitter aboard, and nobody is left ashore.
+// These follow the sitter aboard, and none is missing.
 pub spec fn has_roles(ship: Ship, roles: [Role]) -> Bool {
   ship.passengers.size == roles.size + 1
     and every i, role in roles { ship.passengers[i + 1].role == role }
@@ -31,12 +30,13 @@ spec fn is_ordinary(sitter: Face, ideal: Face) -> Bool {
   every feature: Feature { sitter_low <= appeal(sitter, ideal, feature) <= sitter_high }
 }
 
-pub fn cast(edit rng: Rng, roles: [Role], rate: Rate) -> Commission {
+pub data Cast { ship: Ship, ideal: Face }
+
+pub fn cast(edit rng: Rng, roles: [Role]) -> Cast {
   proved require can_sail_together(roles)
-  claim is_unbegun(result) and result.rate == rate
   claim has_roles(result.ship, roles)
-  claim is_extreme(result.portrait.ideal)
-  claim not result.ship.recognizes_sitter(result.portrait.ideal)
+  claim is_extreme(result.ideal)
+  claim not result.ship.recognizes_sitter(result.ideal)
   claim never panics
 
   ideal = peculiar_taste(edit rng)
@@ -48,7 +48,7 @@ pub fn cast(edit rng: Rng, roles: [Role], rate: Rate) -> Commission {
   // There would be nothing to dare if the brush could be held to the end every time.
   loop {
     ship = fill_ship(edit rng, sitter, ideal, roles)
-    if not ship.recognizes_sitter(ideal) { return Commission(ship, ideal, rate) }
+    if not ship.recognizes_sitter(ideal) { return Cast { ship, ideal } }
   }
 }
 

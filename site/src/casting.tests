@@ -6,17 +6,16 @@ test "every ship is full, and is a risk to a painter who never lets go" (seed: u
     [:cousin, :cook]
   }
 
-  commission = cast(edit rng, roles, 1)
-  expect commission.ship.passengers.map(passenger => passenger.role) == [Role.sitter] + roles
-  expect not commission.ship.recognizes_sitter(commission.portrait.ideal)
+  Cast { ship, ideal } = cast(edit rng, roles)
+  expect ship.passengers.map(passenger => passenger.role) == [Role.sitter] + roles
+  expect not ship.recognizes_sitter(ideal)
 }
 
 test "each passenger has two features to fear and one to lean on" (seed: u32) {
   var rng = random.new(seed)
-  commission = cast(edit rng, [:cousin, :cook, :captain], 1)
-  ideal = commission.portrait.ideal
-  sitter = commission.ship.sitter()
-  for other in commission.ship.passengers[1..] {
+  Cast { ship, ideal } = cast(edit rng, [:cousin, :cook, :captain])
+  sitter = ship.sitter()
+  for other in ship.passengers[1..] {
     shifts = Feature.all.map(it => appeal(other.face, ideal, it) - appeal(sitter, ideal, it))
     expect shifts.count(shift => shift >= 30) == 2
     expect shifts.count(shift => shift <= -20) == 1

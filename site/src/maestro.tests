@@ -13,7 +13,8 @@ test "the Maestro goes all the way where it's safe, and stops short of the cook"
 
 test "the Maestro always finishes a portrait that is well worth beating" (seed: u32) {
   var rng = random.new(seed)
-  work = paint(casting.cast(edit rng, [:cousin, :cook, :captain, :jester, :goat], 1))
+  cast = casting.cast(edit rng, [:cousin, :cook, :captain, :jester, :goat])
+  work = paint(Commission(cast.ship, cast.ideal, 1))
   expect work.portrait.is_finished() and work.portrait.flattery() >= 120
 }
 

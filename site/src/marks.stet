@@ -2,7 +2,7 @@
 import ./casting { appeal, is_extreme }
 import ./commission { Commission, is_touched_once }
 import ./face { Face, Feature, doubts, top_level }
-import ./ship { Passenger }
+import ./ship { Passenger, Ship }
 
 // A smaller difference from the sitter than this is hard to see.
 const noticeable = 10
@@ -12,17 +12,17 @@ const noticeable = 10
 pub data Quirk { key feature: Feature, is_large: Bool, is_threat: Bool }
 
 // The threats come first.
-pub fn quirks(commission: Commission, passenger: Passenger) -> List<Quirk> {
-  claim every quirk in result { is_accurate(quirk, commission, passenger.face) }
+pub fn quirks(ship: Ship, ideal: Face, passenger: Passenger) -> List<Quirk> {
+  claim every quirk in result { is_accurate(quirk, ship, ideal, passenger.face) }
   claim every feature: Feature {
-    gap = passenger.face.level(feature) - commission.ship.sitter().level(feature)
+    gap = passenger.face.level(feature) - ship.sitter().level(feature)
     (gap.abs() >= 10) == result.any(quirk => quirk.feature == feature)
   }
 
-  (truth, ideal) = (commission.portrait.truth, commission.portrait.ideal)
+  truth = ship.sitter()
   var found = List<Quirk>()
   for done, feature in Feature.all {
-    invariant every quirk in found { is_accurate(quirk, commission, passenger.face) }
+    invariant every quirk in found { is_accurate(quirk, ship, ideal, passenger.face) }
     invariant every other: Feature {
       (Int(other) < done and (passenger.face.level(other) - truth.level(other)).abs() >= noticeable)
         == found.any(quirk => quirk.feature == other)
@@ -38,9 +38,9 @@ pub fn quirks(commission: Commission, passenger: Passenger) -> List<Quirk> {
 }
 
 // A quirk says which way the face differs, and is a threat if the brush goes that way too.
-spec fn is_accurate(quirk: Quirk, commission: Commission, face: Face) -> Bool {
-  gap = face.level(quirk.feature) - commission.ship.sitter().level(quirk.feature)
-  wanted = commission.portrait.ideal.level(quirk.feature)
+spec fn is_accurate(quirk: Quirk, ship: Ship, ideal: Face, face: Face) -> Bool {
+  gap = face.level(quirk.feature) - ship.sitter().level(quirk.feature)
+  wanted = ideal.level(quirk.feature)
   gap != 0
     and quirk.is_large == (gap > 0)
     and (wanted != 0 or quirk.is_threat == (gap < 0))
@@ -56,7 +56,8 @@ spec fn lead_over(face: Face, commission: Commission) -> Int {
 // A mark never misleads. Each touch of a threat cuts the sitter's lead over that passenger, and
 // each touch of any other quirk adds to it.
 pub proof fn marks_are_true(earlier: Commission, later: Commission, face: Face, quirk: Quirk) {
-  require is_extreme(earlier.portrait.ideal) and is_accurate(quirk, earlier, face)
+  require is_extreme(earlier.portrait.ideal)
+  require is_accurate(quirk, earlier.ship, earlier.portrait.ideal, face)
   require earlier.portrait.current() == quirk.feature
   require earlier.portrait.can_flatter() and is_touched_once(earlier, later)
   claim if quirk.is_threat {

@@ -56,7 +56,9 @@ pub view Card(
     </h3>
     <p>
       if passenger.role == :sitter { <span class="quirk roomy">"your sitter"</span> }
-      for quirk in quirks(commission, passenger) { <QuirkLine quirk={quirk} current={current}/> }
+      for quirk in quirks(commission.ship, commission.portrait.ideal, passenger) {
+        <QuirkLine quirk={quirk} current={current}/>
+      }
     </p>
     children()
   </li>

@@ -1,30 +1,29 @@
 // Decides which feature a suitor has a passion for.
 import ./casting { appeal, is_extreme }
-import ./commission { Commission }
 import ./face { Face, Feature }
 import ./marks { quirks }
 import ./ship { Ship }
 
 // How many passengers have a ▲ for this feature.
-fn threat_count(commission: Commission, feature: Feature) -> Int {
-  claim if is_extreme(commission.portrait.ideal) {
-    result == count_more_appealing(commission.ship, commission.portrait.ideal, feature)
+fn threat_count(ship: Ship, ideal: Face, feature: Feature) -> Int {
+  claim if is_extreme(ideal) {
+    result == count_more_appealing(ship, ideal, feature)
   }
 
-  commission.ship.passengers.count(passenger => {
-    quirks(commission, passenger).any(quirk => quirk.feature == feature and quirk.is_threat)
+  ship.passengers.count(passenger => {
+    quirks(ship, ideal, passenger).any(quirk => quirk.feature == feature and quirk.is_threat)
   })
 }
 
 // The feature with the most ▲ marks. A tie goes to the one that's painted last.
-pub fn most_threatened(commission: Commission) -> Feature {
-  claim if is_extreme(commission.portrait.ideal) {
-    is_most_threatened(result, commission.ship, commission.portrait.ideal)
+pub fn most_threatened(ship: Ship, ideal: Face) -> Feature {
+  claim if is_extreme(ideal) {
+    is_most_threatened(result, ship, ideal)
   }
 
   var most = Feature.brow
   for feature in Feature.all {
-    if threat_count(commission, feature) >= threat_count(commission, most) { most = feature }
+    if threat_count(ship, ideal, feature) >= threat_count(ship, ideal, most) { most = feature }
   }
 
   most

@@ -1,6 +1,6 @@
 // A season is a game: five commissions, each painted, shipped and judged in turn.
 import random
-import ./casting
+import ./casting { Cast }
 import ./commission {
   Commission, Rate, follows, has_moved_on, has_same_terms, is_touched_once, is_unbegun,
   worth_of_a_touch,
@@ -120,9 +120,9 @@ pub fn Season.new(seed: Seed) -> Season {
   var rng = random.new(seed)
   var commissions = List<Commission>()
   for number in 1..=commission_count {
-    dealt = casting.cast(edit rng, others_aboard(number), number)
-    passion = if number == 1 { none } else { some(most_threatened(dealt)) }
-    commissions.push(Commission(dealt.ship, dealt.portrait.ideal, dealt.rate, passion: passion))
+    Cast { ship, ideal } = casting.cast(edit rng, others_aboard(number))
+    passion = if number == 1 { none } else { some(most_threatened(ship, ideal)) }
+    commissions.push(Commission(ship, ideal, number, passion: passion))
   }
 
   Season { seed, commissions }

@@ -26,7 +26,7 @@ pub fn Ship.new(sitter: Face) -> Ship {
 
 pub fn Ship.sitter(self) -> Face { @passengers[sitter_place].face }
 
-// Returns false for the sitter's double, or someone whose role is taken, who are left ashore.
+// Turns away the sitter's double, or someone whose role is taken, and then returns false.
 pub fn Ship.board(edit self, passenger: Passenger) -> Bool {
   spec is_role_free = every other in old @passengers { other.role != passenger.role }
   claim result == (is_role_free and passenger.face != old @sitter())

@@ -25,11 +25,11 @@ test "of two others who tie, the first aboard is greeted" {
   expect ship.greeted(cook.face).role == :cousin
 }
 
-test "the sitter's double is left ashore" {
+test "the sitter's double is turned away" {
   expect ship_with([Passenger { role: :cousin, face: plain }]).passengers.size == 1
 }
 
-test "a second cook or a second sitter is left ashore" {
+test "a second cook or a second sitter is turned away" {
   face = Face.uniform(10)
   ship = ship_with([cook, Passenger { role: :cook, face }, Passenger { role: :sitter, face }])
   expect ship.passengers == [Passenger { role: :sitter, face: plain }, cook]
