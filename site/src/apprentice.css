@@ -17,3 +17,10 @@ p { font-size: 1.08rem; font-style: italic }
   small { display: none }
   p { font-size: 0.95rem }
 }
+
+/* studio.css says which screens are short. */
+@container short-studio (width > 0) {
+  .apprentice { display: grid; place-items: center; min-height: 0; padding: 0 0.4rem; line-height: 1.1; text-align: center }
+  small { display: none }
+  p { font-size: 0.88rem }
+}

@@ -30,9 +30,8 @@
 .mooring { grid-area: view; width: 100%; height: 100% }
 h2.plaque { z-index: 1; grid-area: view; place-self: start; margin: 0.4rem; color: var(--ink); font-size: clamp(0.8rem, 2.4vmin, 1.15rem) }
 
-ul { display: flex; grid-area: crowd; justify-content: center; gap: max(2px, 1.2% - 4px); margin: 0; padding: 0.4rem max(0px, 2% - 8px); list-style: none }
-ul :global(.passenger) { container-type: inline-size; position: relative; flex: 0 1 8.6rem }
-ul :global(.passenger svg) { max-height: clamp(3.9rem, 50dvh - 6.4rem, 11rem) }
+ul { --face-height: clamp(3.9rem, 50dvh - 6.4rem, 11rem); display: flex; grid-area: crowd; justify-content: center; gap: max(2px, 1.2% - 4px); margin: 0; padding: 0.4rem max(0px, 2% - 8px); list-style: none }
+ul :global(.passenger) { container: docked-card / inline-size; position: relative; flex: 0 1 8.6rem }
 
 .choice { display: block; width: 100%; min-height: 0; padding: 0; border-radius: 0; background: var(--highlight); color: var(--ink); font-size: clamp(0.63rem, 22cqw, 0.88rem); font-weight: 700; line-height: 1.6; text-align: center; outline: none }
 .choice::after { content: ""; position: absolute; inset: 0 }
@@ -40,14 +39,6 @@ ul :global(.passenger svg) { max-height: clamp(3.9rem, 50dvh - 6.4rem, 11rem) }
 .choice[aria-pressed="true"] { background: var(--bad); color: white }
 ul :global(.passenger):has([aria-pressed="true"]) { box-shadow: 0 0 0 3px var(--bad); z-index: 1 }
 ul :global(.passenger):has(:focus-visible) { outline: 3px solid white; z-index: 2 }
-
-/* A narrow card has the short names. */
-@container (width < 7.5rem) {
-  ul :global(.passenger h3), ul :global(.passenger p) { padding: 0; font-size: clamp(0.63rem, 21cqw, 0.88rem); line-height: 1.25 }
-  ul :global(.passenger .quirk) { padding-inline: 0.1rem 0; font-size: inherit; line-height: inherit }
-  ul :global(.passenger .roomy) { display: none }
-  ul :global(.passenger .tight) { display: inline }
-}
 
 .offer { display: grid; grid-template-columns: minmax(0, 1fr) 19rem; align-items: center; gap: 0.6rem 1rem; line-height: 1.25 }
 .passion { color: var(--gold); font-weight: 700 }

@@ -52,6 +52,11 @@
 
 .ideal { color: #ff9a88; font-size: 1.3rem; line-height: 1rem }
 
+/* studio.css says which screens are short. */
+@container short-studio (width > 0) {
+  .pin span { font-size: min(0.85rem, 4.4cqw); line-height: 0.95rem }
+}
+
 /* Forced colors take backgrounds away, so the ruler is drawn in the player's own colors. */
 @media (forced-colors: active) {
   .ruler {

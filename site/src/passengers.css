@@ -28,7 +28,7 @@ ul {
 .passenger :global(svg) {
   display: block;
   width: 100%;
-  max-height: max(6rem, 50dvh - 12.6rem);
+  max-height: var(--face-height, max(6rem, 50dvh - 12.6rem));
   background: color-mix(in oklab, var(--color) 24%, var(--paper));
 }
 
@@ -56,7 +56,15 @@ b { font-size: 0.8em }
 
 /* Here the apprentice is below the passengers, and may need a second line. */
 @media (44rem < width <= 56rem) {
-  .passenger :global(svg) { max-height: max(6rem, 50dvh - 13rem) }
+  .passenger :global(svg) { max-height: var(--face-height, max(6rem, 50dvh - 13rem)) }
+}
+
+/* A short card has one word for its name and for each mark. CSS can't join a media query to a
+   container query, so each of the three cases below asks for it by naming a container short-card. */
+@container short-card (width > 0) {
+  .roomy { display: none }
+  .tight { display: inline }
+  .quirk { padding-inline: var(--mark-padding); font-size: inherit; line-height: inherit }
 }
 
 /* On a phone, everyone fits in one row above the easel. */
@@ -64,12 +72,26 @@ b { font-size: 0.8em }
   .passengers { gap: 0.25rem }
   header { display: contents }
   h2 { position: absolute; clip-path: inset(50%) }
+  .ashore { position: absolute; inset: auto 0 -0.8rem; text-align: center }
   ul, .crowd-4 { flex-wrap: nowrap; gap: 0.2rem; padding: 0 }
-  .passenger, .crowd-4 .passenger { width: 4.2rem }
-  h3 { padding: 0; font-size: min(0.8rem, 3.3vw) }
-  .passenger p { padding: 0.1rem 0 }
-  .quirk { padding-inline: 0.15rem; font-size: min(0.8rem, 3.2vw); line-height: 1.2 }
   .legend { font-size: min(0.8rem, 3.6vw); line-height: 1.2 }
-  .roomy { display: none }
-  .tight { display: inline }
+  .passenger, .crowd-4 .passenger { width: 4.2rem }
+  h3 { container: short-card / inline-size; padding: 0; font-size: min(0.8rem, 3.3vw) }
+  .passenger p { container: short-card / inline-size; --mark-padding: 0.15rem; padding: 0.1rem 0; font-size: min(0.8rem, 3.2vw); line-height: 1.2 }
+}
+
+/* On the screens that studio.css calls short, the row and the legend have places on its grid. */
+@container short-studio (width > 0) {
+  .passengers, header { display: contents }
+  h2 { position: absolute; clip-path: inset(50%) }
+  .ashore { position: absolute; inset: auto 0 -0.8rem; text-align: center }
+  ul, .crowd-4 { container-type: inline-size; grid-area: passengers; flex-wrap: nowrap; gap: 2px; padding: 0 }
+  .legend { grid-area: legend }
+  .passenger, .crowd-4 .passenger { width: max(4.2rem, var(--face-height) * 0.73); font-size: min(0.92rem, 3.8cqw) }
+  h3, .passenger p { container: short-card / inline-size; --mark-padding: 0.1rem 0; padding: 0; font-size: min(1em, 0.85rem); line-height: 1.2 }
+}
+
+/* At the dock, it goes by the card's own width. */
+@container docked-card (width < 7.5rem) {
+  h3, .passenger p { container: short-card / inline-size; --mark-padding: 0.1rem 0; padding: 0; font-size: clamp(0.63rem, 21cqw, 0.88rem); line-height: 1.25 }
 }

@@ -92,12 +92,12 @@ figcaption { z-index: 1; min-width: 11rem; margin-top: -1.1rem; font-size: 1.15r
   figcaption { min-width: 9rem; margin-top: -0.7rem; font-size: 1rem }
   .easel { gap: 0.3rem }
   .controls { min-height: 0 }
-  .studio :global(.ashore) { position: absolute; inset: auto 0 -0.8rem; text-align: center }
 }
 
 /* These are the screens that are too short for the layouts above, with the fullest ship, the tallest
    gauge and the longest remark. test/fitting.mjs tries their edges. All that a painter needs goes on
-   one grid that fits the screen, and the hint, the legend and the letter go below. */
+   one grid that fits the screen, and the hint, the legend and the letter go below. The studio is then
+   a container named short-studio, so that each part's own sheet can say how it looks in one. */
 @media
   (width <= 44rem) and (height <= 41.35rem),
   (20rem < width <= 44rem) and (height <= 42.35rem),
@@ -108,6 +108,7 @@ figcaption { z-index: 1; min-width: 11rem; margin-top: -1.1rem; font-size: 1.15r
   (68rem < width < 73rem) and (height <= 38.1rem),
   (height <= 36.8rem) {
   .studio {
+    container: short-studio / inline-size;
     --pin-row-height: 1rem;
     --gauge-height: calc(1.6rem + max(var(--pin-rows), 3) * var(--pin-row-height));
     --free-height: calc(100dvh - var(--masthead-height) - var(--gauge-height));
@@ -127,42 +128,17 @@ figcaption { z-index: 1; min-width: 11rem; margin-top: -1.1rem; font-size: 1.15r
     gap: 0.25rem 0.8rem;
   }
 
-  .desk, .easel, .controls, .studio :global(.passengers), .studio :global(.passengers header) { display: contents }
+  .desk, .easel, .controls { display: contents }
   figure { grid-area: canvas }
   .canvas { width: var(--canvas-width) }
   figcaption { min-width: 8.5rem; margin-top: -0.7rem; padding: 0 0.3rem; font-size: 0.92rem; white-space: nowrap }
   .request { display: block; grid-area: request; overflow: hidden; font-size: 0.85rem; text-overflow: ellipsis; white-space: nowrap }
   .request i { display: inline; font-size: inherit }
   .done, .studio :global(.gauge) { grid-area: gauge }
-  .studio :global(.pin span) { font-size: min(0.85rem, 4.4cqw); line-height: 0.95rem }
   button.grand { grid-area: button; min-height: 2.8rem; padding: 0 0.5rem; font-size: 1.1rem }
   .hint { grid-area: hint; margin-top: 0.5rem }
-  .studio :global(.legend) { grid-area: legend }
-  .studio :global(.ashore) { position: absolute; inset: auto 0 -0.8rem; text-align: center }
+  .studio :global(.apprentice) { grid-area: apprentice; align-self: stretch }
   .studio :global(.letter) { grid-area: letter; justify-self: center; max-width: 24rem; margin: 0.8rem 0.4rem }
-
-  .studio :global(.apprentice) {
-    display: grid;
-    grid-area: apprentice;
-    place-items: center;
-    align-self: stretch;
-    min-height: 0;
-    padding: 0 0.4rem;
-    line-height: 1.1;
-    text-align: center;
-  }
-
-  .studio :global(.apprentice p) { font-size: 0.88rem }
-  .studio :global(.apprentice small), .studio :global(.roomy) { display: none }
-
-  /* Everyone is in one row, with the short names. */
-  .studio :global(.passengers h2) { position: absolute; clip-path: inset(50%) }
-  .studio :global(.passengers ul) { container-type: inline-size; grid-area: passengers; flex-wrap: nowrap; gap: 2px; padding: 0 }
-  .studio :global(.passengers .passenger) { width: max(4.2rem, var(--face-height) * 0.73); font-size: min(0.92rem, 3.8cqw) }
-  .studio :global(.passenger svg) { max-height: var(--face-height) }
-  .studio :global(.passenger h3), .studio :global(.passenger p) { padding: 0; font-size: min(1em, 0.85rem); line-height: 1.2 }
-  .studio :global(.passenger .quirk) { padding-inline: 0.1rem 0; font-size: inherit; line-height: inherit }
-  .studio :global(.tight) { display: inline }
 
   @media (width < 41rem) and (orientation: portrait) {
     .studio {
