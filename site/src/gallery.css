@@ -24,6 +24,6 @@ dt { color: var(--faint); font-size: 1rem; font-weight: 400 }
 dd { margin: 0; color: var(--gold); font-size: 1.9rem; font-weight: 700; font-variant-numeric: lining-nums; line-height: 1.1 }
 
 footer { display: flex; flex-wrap: wrap; justify-content: center; align-items: center; gap: 0.9rem 1.6rem }
-#kept { width: 100%; max-width: none; margin-bottom: -0.3rem; font-size: 1.1rem }
+footer :global(#kept) { width: 100%; max-width: none; margin-bottom: -0.3rem }
 .link { color: var(--cream); font-size: 1.05rem; text-decoration: underline }
 .notice { width: 100%; max-width: none; min-height: 1.5rem; color: var(--faint); overflow-wrap: anywhere }

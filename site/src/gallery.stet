@@ -8,6 +8,7 @@ import ./invitation
 import ./maestro
 import ./painting { Painting }
 import ./people { People }
+import ./turn_button { TurnButton }
 
 pub view Gallery() {
   live purse = game.season.purse()
@@ -31,16 +32,7 @@ pub view Gallery() {
       <div><dt>"Your best"</dt><dd>{max(@purse, best_purse.crowns).with_commas()}</dd></div>
     </dl>
     <footer>
-      if game.unfinished is not none {
-        <p id="kept">"This replaces your unfinished season."</p>
-      }
-      <button
-        class="grand"
-        aria-describedby={if game.unfinished is none { none } else { "kept" }}
-        on.click={game.start_over()}
-      >
-        "Paint a new season"
-      </button>
+      <TurnButton on.click={game.start_over()}>"Paint a new season"</TurnButton>
       <Challenge/>
     </footer>
   </div>

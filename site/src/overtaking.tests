@@ -64,11 +64,13 @@ test "a lost wedding stays lost, and a gallery stays, but warns of a season that
   leave_wedding(first)
   tap_through(first, 4)
   expect first.texts(css("dd"))[0] == "100" and not first.is_visible(warning)
+  expect first.attribute("Paint a new season", "aria-describedby") is none
   gallery = first.screen()
 
   expect second.texts(css("button")) == ["Take up the brush"] and second.count(kept) == 0
   go_on(second)
   expect first.texts(css("footer #kept")) == [warning]
+  expect first.attribute("Paint a new season", "aria-describedby") == "kept"
   expect first.screen().replace("{warning}\n", "") == gallery
 }
 

@@ -92,6 +92,7 @@ test "a link to another season replaces the kept one only when the brush is take
   tab.visit("/?season=14")
   expect tab.texts(css("button")) == ["Take up the brush"]
   expect tab.texts(kept) == ["This replaces your unfinished season."]
+  expect tab.attribute("Take up the brush", "aria-describedby") == "kept"
   tab.visit("/")
   carry_on(tab, 1, 0)
   expect_at_easel(tab, "Prince Fenwick", 55)

@@ -20,7 +20,6 @@ ol { display: grid; gap: 0.5rem; margin: 0; padding-left: 1.3rem; color: var(--f
 li { margin: 0 }
 b { color: var(--cream) }
 .offer { display: grid; gap: 0.7rem; text-align: center }
-#kept { font-size: 1.1rem; font-variant-numeric: lining-nums }
 .link { justify-self: center; padding: 0.4rem 0.8rem; color: var(--cream); text-decoration: underline }
 .best { color: var(--faint); text-align: center }
 .damaged, .overtaken { padding: 0.5rem 0.9rem; border-radius: 0.5rem; background: #6e5010; text-align: center }

@@ -6,7 +6,7 @@ import ./invitation
 import ./painting { Painting }
 import ./people { People }
 import ./portrait { Portrait }
-import ./season { commission_count }
+import ./turn_button { TurnButton }
 
 const models = People.of(0, 0)
 const truth = Face { brow: 36, eyes: 40, nose: 22, ears: 30, mouth: 58, neck: 26 }
@@ -49,7 +49,7 @@ pub view Welcome() {
           "That link is damaged, so this is a different season from your friend's."
         </p>
       }
-      <Offer/>
+      <Buttons/>
       if best_purse.crowns > 0 {
         <p class="best">"Your best purse is {best_purse.crowns.with_commas()} crowns."</p>
       }
@@ -57,23 +57,14 @@ pub view Welcome() {
   </div>
 }
 
-view Offer() {
+view Buttons() {
+  live carries_on = game.offer == :carry_on
+
   <div class="offer">
-    if game.offer == :carry_on and game.unfinished is some(season) {
-      purse = season.purse().with_commas()
-      <p id="kept">"Commission {season.index + 1} of {commission_count}, with {purse} crowns."</p>
-    } else if game.offer == :replace {
-      <p id="kept">"This replaces your unfinished season."</p>
-    }
-    <button
-      class="grand"
-      aria-describedby={if game.unfinished is none { none } else { "kept" }}
-      autofocus
-      on.click={game.take_up()}
-    >
-      if game.offer == :carry_on { "Carry on" } else { "Take up the brush" }
-    </button>
-    if game.offer == :carry_on {
+    <TurnButton carries_on={@carries_on} autofocus on.click={game.take_up()}>
+      if @carries_on { "Carry on" } else { "Take up the brush" }
+    </TurnButton>
+    if @carries_on {
       <button class="link" on.click={game.start_over()}>"Paint a new season"</button>
     }
   </div>

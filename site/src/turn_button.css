@@ -1,0 +1,1 @@
+#kept { font-size: 1.1rem; font-variant-numeric: lining-nums }
