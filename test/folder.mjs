@@ -1,6 +1,6 @@
 #!/usr/bin/env node
-// The link to a season stays in the site's folder, and is shown in full if the browser won't copy it.
-// When a new season drops the old one from the address, that stays in the folder too.
+// The link to a season stays in the site's folder, and is shown in full if the browser won't copy
+// it. When a new season drops the old one from the address, that stays in the folder too.
 import assert from "node:assert/strict"
 import { folder, until, withBrowser } from "./chromium.mjs"
 import { goOnTo, openStudio, tapSpace } from "./playing.mjs"
