@@ -6,9 +6,7 @@ import ./ship { Ship }
 
 // How many passengers have a ▲ for this feature.
 fn threat_count(ship: Ship, ideal: Face, feature: Feature) -> Int {
-  claim if is_extreme(ideal) {
-    result == count_more_appealing(ship, ideal, feature)
-  }
+  claim if is_extreme(ideal) { result == count_more_appealing(ship, ideal, feature) }
 
   ship.passengers.count(passenger => {
     quirks(ship, ideal, passenger).any(quirk => quirk.feature == feature and quirk.is_threat)
@@ -17,9 +15,7 @@ fn threat_count(ship: Ship, ideal: Face, feature: Feature) -> Int {
 
 // The feature with the most ▲ marks. A tie goes to the one that's painted last.
 pub fn most_threatened(ship: Ship, ideal: Face) -> Feature {
-  claim if is_extreme(ideal) {
-    is_most_threatened(result, ship, ideal)
-  }
+  claim if is_extreme(ideal) { is_most_threatened(result, ship, ideal) }
 
   var most = Feature.brow
   for feature in Feature.all {

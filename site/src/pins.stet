@@ -15,7 +15,8 @@ const pin_width = 17
 pub fn pins(commission: Commission, feature: Feature) -> List<Pin> {
   var placed = List<Pin>()
   for passenger in commission.ship.passengers {
-    differs = quirks(commission.ship, commission.portrait.ideal, passenger).any(quirk => quirk.feature == feature)
+    differs = quirks(commission.ship, commission.portrait.ideal, passenger)
+      .any(quirk => quirk.feature == feature)
     if passenger.role != :sitter and not differs { continue }
     position = appeal(passenger.face, commission.portrait.ideal, feature)
     var row = 0
